@@ -1,0 +1,20 @@
+# Notes
+
+## Open questions about the spec
+- **Which rounding styles?** The spec names none. There are five: half-away, half-even, toward-zero,
+  floor and ceiling. Rounding ties upward is floor with a larger offset, so it's covered too.
+- **What if readings have different numbers of decimal places?** "12.5" beside "12.47" may be a
+  dropped zero, a coarser range or a slip in copying, and each means a different inequality. Such a
+  file is refused, and the message names both lines.
+- **What does "all fitting formulas" cover?** Every formula that fits in any of the styles tried,
+  with numbers of any size, and not just the few that are offered.
+- **Does "-0.0" say that the value was below zero?** Programs differ, so it's read as 0.0, and zero
+  is printed with no sign.
+
+## Rules that must always hold
+1. A formula that I'm offered reproduces every one of my samples, digit for digit.
+2. A value is marked certain only if every formula that fits my samples gives that reading. If it's
+   uncertain, every such formula gives a reading in the range that I'm shown.
+3. I'm told that samples conflict only if no formula fits them, and the group that's named is small.
+4. The slope that I'm offered is the simplest one that fits.
+5. No line of my files is skipped or misread silently, and no number is too large to be exact.
