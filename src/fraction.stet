@@ -22,10 +22,15 @@ pub type Side = low | high
 // One end of an interval. An open end leaves out its own value.
 pub data Limit { value: Fraction, is_open: Bool }
 
+// A number with the sign of top / bottom minus this fraction. `bottom` is positive.
+pub spec fn Fraction.gap_to(self, top: Int, bottom: Int) -> Int {
+  top * @bottom.value() - @top.value() * bottom
+}
+
 // Whether top / bottom is on the allowed side of this limit. `bottom` is positive.
 pub spec fn Limit.admits(self, side: Side, top: Int, bottom: Int) -> Bool {
-  above = top * @value.bottom.value() - @value.top.value() * bottom
-  margin = if side is :low { above } else { -above }
+  gap = @value.gap_to(top, bottom)
+  margin = if side is :low { gap } else { -gap }
   if @is_open { margin > 0 } else { margin >= 0 }
 }
 
@@ -44,6 +49,30 @@ pub proof fn empty_holds_nothing(interval: Interval, top: Int, bottom: Int) {
   require interval.is_empty(), bottom > 0
 
   claim not interval.holds(top, bottom)
+
+  gaps_are_ordered(interval.high.value, interval.low.value, top, bottom)
+}
+
+// If a <= b, then what's above b is above a, and what's below a is below b.
+pub proof fn gaps_are_ordered(a: Fraction, b: Fraction, top: Int, bottom: Int) {
+  spec distance = a.gap_to(b.top.value(), b.bottom.value())
+
+  require bottom > 0, distance >= 0
+
+  claim if b.gap_to(top, bottom) >= 0 { a.gap_to(top, bottom) >= 0 }
+  claim if b.gap_to(top, bottom) > 0 { a.gap_to(top, bottom) > 0 }
+  claim if b.gap_to(top, bottom) >= 0 and distance > 0 { a.gap_to(top, bottom) > 0 }
+
+  prove a.gap_to(top, bottom) * b.bottom.value()
+    == b.gap_to(top, bottom) * a.bottom.value() + distance * bottom
+  product_sign(a.gap_to(top, bottom), b.bottom.value())
+  product_sign(b.gap_to(top, bottom), a.bottom.value())
+  product_sign(distance, bottom)
+}
+
+pub proof fn product_sign(a: Int, b: Int) {
+  claim (a * b > 0) == ((a > 0 and b > 0) or (a < 0 and b < 0))
+  claim (a * b == 0) == (a == 0 or b == 0)
 }
 
 test "an interval of one value is empty unless both ends are closed" {

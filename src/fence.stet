@@ -1,0 +1,96 @@
+// A fence is one inequality on a formula's slope and offset. Each sample gives two, since
+// raw * slope + offset can be neither too low nor too high to round to its reading.
+import big { Integer }
+import ./formula { Formula, Sample }
+import ./fraction { Fraction, Limit, Side, product_sign }
+import ./rounding { Style }
+
+pub type Fence {
+  pub readonly style: Style,
+  pub readonly sample: Sample,
+  pub readonly side: Side,
+  pub readonly limit: Limit,
+}
+  claim @limit.value.bottom.value() == 2
+  // A fence never shuts out a formula that reproduces its sample.
+  claim every formula: Formula {
+    if formula.prints(@style, @sample.raw, @sample.reading) {
+      keeps_to(formula, @sample.raw, @side, @limit)
+    }
+  }
+
+// Whether the formula's value for `raw`, before it's rounded, is within the limit.
+pub spec fn keeps_to(formula: Formula, raw: Integer, side: Side, limit: Limit) -> Bool {
+  limit.admits(side, formula.top_at(raw), formula.divide.value())
+}
+
+pub spec fn Fence.admits(self, formula: Formula) -> Bool {
+  keeps_to(formula, @sample.raw, @side, @limit)
+}
+
+pub fn Fence.new(style: Style, sample: Sample, side: Side) -> Fence {
+  claim result.style == style and result.sample == sample and result.side == side
+
+  Fence { style, sample, side, limit: style.limit(sample.reading, side) }
+}
+
+// Whether this fence, multiplied by `weight`, is still an inequality for `side`.
+fn Fence.can_limit(self, side: Side, weight: Integer) -> Bool {
+  if @side == side { weight.sign() >= 0 } else { weight.sign() <= 0 }
+}
+
+// Returns the limit that two fences together put on the value at another raw number, or none if
+// they put none on that side.
+//
+// A formula is a straight line, so its value at `raw` is a weighted sum of its values at the two
+// fences. The same weighted sum of the two inequalities is the limit.
+pub fn implied_limit(a: Fence, b: Fence, raw: Integer, side: Side) -> Limit? {
+  claim if result is some(limit) {
+    every formula: Formula {
+      if a.admits(formula) and b.admits(formula) { keeps_to(formula, raw, side, limit) }
+    }
+  }
+
+  order = a.sample.raw.compare(b.sample.raw)
+  if order == 0 { return none }
+  left = if order < 0 { a } else { b }
+  right = if order < 0 { b } else { a }
+  left_weight = right.sample.raw.sub(raw)
+  right_weight = raw.sub(left.sample.raw)
+  if not left.can_limit(side, left_weight) or not right.can_limit(side, right_weight) {
+    return none
+  }
+
+  top = left.limit.value.top.mul(left_weight).add(right.limit.value.top.mul(right_weight))
+  bottom = left_weight.add(right_weight).mul_int(2)
+  is_open = (left.limit.is_open and not left_weight.is_zero())
+    or (right.limit.is_open and not right_weight.is_zero())
+  limit = Limit { value: Fraction { top, bottom }, is_open }
+  prove every formula: Formula {
+    if left.admits(formula) and right.admits(formula) { keeps_to(formula, raw, side, limit) }
+  } by {
+    gaps_add_up(formula, left, right, raw, limit.value)
+    product_sign(left_weight.value(), gap(formula, left.sample.raw, left.limit.value))
+    product_sign(right_weight.value(), gap(formula, right.sample.raw, right.limit.value))
+  }
+
+  limit
+}
+
+spec fn gap(formula: Formula, raw: Integer, value: Fraction) -> Int {
+  value.gap_to(formula.top_at(raw), formula.divide.value())
+}
+
+// A formula's gap from the weighted sum of two fences is the weighted sum of its gaps from them.
+proof fn gaps_add_up(formula: Formula, left: Fence, right: Fence, raw: Integer, sum: Fraction) {
+  spec left_weight = right.sample.raw.value() - raw.value()
+  spec right_weight = raw.value() - left.sample.raw.value()
+
+  require sum.top.value()
+    == left.limit.value.top.value() * left_weight + right.limit.value.top.value() * right_weight
+  require sum.bottom.value() == 2 * (left_weight + right_weight)
+
+  claim gap(formula, raw, sum)
+    == left_weight * gap(formula, left.sample.raw, left.limit.value)
+      + right_weight * gap(formula, right.sample.raw, right.limit.value)
+}
