@@ -19,6 +19,10 @@ pub fn Fraction.compare(self, other: Fraction) -> Int {
 
 pub type Side = low | high
 
+pub fn Side.opposite(self) -> Side {
+  if self is :low { :high } else { :low }
+}
+
 // One end of an interval. An open end leaves out its own value.
 pub data Limit { value: Fraction, is_open: Bool }
 
@@ -32,6 +36,12 @@ pub spec fn Limit.admits(self, side: Side, top: Int, bottom: Int) -> Bool {
   gap = @value.gap_to(top, bottom)
   margin = if side is :low { gap } else { -gap }
   if @is_open { margin > 0 } else { margin >= 0 }
+}
+
+// Whether this limit leaves out everything that the other does, when both are on this side.
+pub fn Limit.implies(self, side: Side, other: Limit) -> Bool {
+  order = @value.compare(other.value)
+  if order == 0 { @is_open or not other.is_open } else { (order > 0) == (side is :low) }
 }
 
 pub data Interval { low: Limit, high: Limit }

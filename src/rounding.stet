@@ -58,3 +58,9 @@ pub proof fn limits_are_exact(style: Style, reading: Integer, top: Int, bottom: 
     == (style.limit(reading, :low).admits(:low, top, bottom)
       and style.limit(reading, :high).admits(:high, top, bottom))
 }
+
+pub proof fn reading_is_unique(style: Style, top: Int, bottom: Int, a: Int, b: Int) {
+  require bottom > 0, style.rounds(top, bottom, a), style.rounds(top, bottom, b)
+
+  claim a == b
+}

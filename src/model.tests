@@ -1,0 +1,91 @@
+// A slow, plain model that shares no arithmetic with the program. It decides whether anything fits
+// by eliminating the offset from every pair of inequalities, and then comparing the slopes.
+import ./rounding { Style }
+
+// Few values, so that samples often share a raw value, tie, or just barely conflict.
+pub type Small = Int where -6 <= it <= 6
+pub type Divisor = Int where 1 <= it <= 8
+
+pub fn model_round(style: Style, top: Int, bottom: Int) -> Int {
+  below = top.floor_div(bottom)
+  twice_rest = 2 * (top - below * bottom)
+  goes_up = twice_rest > 0 and match style {
+    :floor => false
+    :ceiling => true
+    :toward_zero => top < 0
+    :half_away => twice_rest > bottom or (twice_rest == bottom and top > 0)
+    :half_even => twice_rest > bottom or (twice_rest == bottom and below % 2 != 0)
+  }
+
+  if goes_up { below + 1 } else { below }
+}
+
+// Says that the value at `raw` is at least or at most quarters / 4.
+data Bound { raw: Int, quarters: Int, is_open: Bool }
+
+// Rounding only changes at a multiple of a half. So if the last quarter that rounds to the reading
+// is odd, the values go on up to the next one, and leave it out.
+fn bound(style: Style, raw: Int, reading: Int, step: Int) -> Bound {
+  var quarters = 4 * reading
+  while model_round(style, quarters + step, 4) == reading { quarters += step }
+  is_open = quarters % 2 != 0
+  Bound { raw, quarters: if is_open { quarters + step } else { quarters }, is_open }
+}
+
+// Says that slope * run <= rise / 4.
+data SlopeBound { run: Int, rise: Int, is_open: Bool }
+
+fn slope_bounds(style: Style, pairs: [(Int, Int)]) -> List<SlopeBound> {
+  var bounds = List<SlopeBound>()
+  for (low_raw, low_reading) in pairs {
+    for (high_raw, high_reading) in pairs {
+      low = bound(style, low_raw, low_reading, -1)
+      high = bound(style, high_raw, high_reading, 1)
+      bounds.push(SlopeBound {
+        run: high.raw - low.raw,
+        rise: high.quarters - low.quarters,
+        is_open: low.is_open or high.is_open,
+      })
+    }
+  }
+
+  bounds
+}
+
+fn is_within(a: Int, b: Int, is_open: Bool) -> Bool {
+  if is_open { a < b } else { a <= b }
+}
+
+pub fn model_fits(style: Style, pairs: [(Int, Int)]) -> Bool {
+  bounds = slope_bounds(style, pairs)
+  bounds.all(a => {
+    if a.run == 0 { return is_within(0, a.rise, a.is_open) }
+    a.run < 0 or bounds.all(b => {
+      b.run >= 0 or is_within(a.rise * b.run, b.rise * a.run, a.is_open or b.is_open)
+    })
+  })
+}
+
+// Samples that one formula printed, except that each slip adds 1 to a reading or takes 1 from it.
+pub data Printout {
+  style: Style,
+  multiply: Small,
+  add: Small,
+  divide: Divisor,
+  raws: FewRaws,
+  slips: FewSlips,
+}
+
+pub type FewRaws = List<Small> where it.size <= 8
+pub type FewSlips = List<(u8, Bool)> where it.size <= 2
+
+pub fn Printout.pairs(self) -> List<(Int, Int)> {
+  var pairs = @raws.map(raw => (Int(raw), model_round(@style, raw * @multiply + @add, @divide)))
+  for (at, is_up) in @slips {
+    if Int(at) < pairs.size {
+      pairs[at].1 += if is_up { 1 } else { -1 }
+    }
+  }
+
+  pairs
+}

@@ -1,0 +1,190 @@
+// Intersects the samples' inequalities. The slopes and offsets that satisfy them all form a convex
+// polygon, which may be as thin as a segment or a point, and may leave out some of its edges.
+import big { Integer }
+import ./fence { Fence, implied_limit, keeps_to }
+import ./formula { Formula, Sample }
+import ./fraction { Interval, Limit, Side }
+import ./rounding { Style }
+
+// `fences` are the polygon's edges, in order around it: the low ones by their raw values, and then
+// the high ones. Neighbors meet at a corner, and the last is a neighbor of the first.
+pub type Region { pub readonly style: Style, fences: List<Fence> }
+
+pub spec fn Region.admits(self, formula: Formula) -> Bool {
+  every fence in @fences { fence.admits(formula) }
+}
+
+spec fn Region.comes_from(self, style: Style, samples: [Sample]) -> Bool {
+  @style == style and every fence in @fences { fence.style == style and samples.has(fence.sample) }
+}
+
+// Where a fence with this raw value and side belongs in the order.
+fn Region.position(self, raw: Integer, side: Side) -> Int {
+  @fences.partition_point(fence => {
+    if fence.side == side { fence.sample.raw.compare(raw) < 0 } else { fence.side is :low }
+  })
+}
+
+// Returns the fence at a position that may have gone past either end.
+fn Region.fence(self, at: Int) -> read Fence { @fences[at.floor_mod(@fences.size)] }
+
+// Returns the exact limit of the values that the region's formulas have at `raw`. It's reached at
+// the corner where a fence for `raw` would be inserted.
+pub fn Region.limit(self, raw: Integer, side: Side) -> Limit {
+  claim every formula: Formula {
+    if @admits(formula) { keeps_to(formula, raw, side, result) }
+  }
+
+  at = @position(raw, side)
+  implied_limit(@fence(at - 1), @fence(at), raw, side) else panic("a region is bounded")
+}
+
+// Finds a fence that its two neighbors imply, and so is no longer an edge.
+fn Region.find_redundant(self) -> Int? {
+  for at, fence in @fences {
+    limit = implied_limit(@fence(at - 1), @fence(at + 1), fence.sample.raw, fence.side)
+    if limit is some(implied) and implied.implies(fence.side, fence.limit) { return at }
+  }
+
+  none
+}
+
+// Cuts away what's outside the fence, which has to leave something.
+fn Region.cut(edit self, fence: Fence) {
+  claim @style == old @style
+  claim every kept in @fences { kept == fence or (old @fences).has(kept) }
+
+  if @limit(fence.sample.raw, fence.side).implies(fence.side, fence.limit) { return }
+  @fences.insert(@position(fence.sample.raw, fence.side), fence)
+  while @find_redundant() is some(at) { _ = @fences.remove(at) }
+}
+
+// If the fence would leave nothing, returns the two edges that it conflicts with.
+fn Region.opponents(self, fence: Fence) -> (Fence, Fence)? {
+  claim if result is some((a, b)) {
+    @fences.has(a) and @fences.has(b) and every formula: Formula {
+      not (a.admits(formula) and b.admits(formula) and fence.admits(formula))
+    }
+  }
+
+  raw = fence.sample.raw
+  side = fence.side.opposite()
+  at = @position(raw, side)
+  a = @fence(at - 1)
+  b = @fence(at)
+  limit = implied_limit(a, b, raw, side) else panic("a region is bounded")
+  left = match side {
+    :low => Interval { low: limit, high: fence.limit }
+    :high => Interval { low: fence.limit, high: limit }
+  }
+
+  if not left.is_empty() { return none }
+  prove every formula: Formula { not left.holds(formula.top_at(raw), formula.divide.value()) } by {
+    fraction.empty_holds_nothing(left, formula.top_at(raw), formula.divide.value())
+  }
+
+  (a, b)
+}
+
+pub type Intersection =
+  | region(Region)
+  | conflict(List<Sample>)
+  | unbounded  // There aren't two different raw values, so every slope fits.
+
+// Whether no formula at all reproduces these samples in this style.
+pub spec fn is_conflict(style: Style, group: [Sample]) -> Bool {
+  every formula: Formula { not formula.fits(style, group) }
+}
+
+pub fn intersect(style: Style, samples: [Sample]) -> Intersection {
+  claim if result is :region(region) {
+    region.style == style and every formula: Formula {
+      if formula.fits(style, samples) { region.admits(formula) }
+    }
+  }
+
+  claim if result is :conflict(group) {
+    group.size <= 3 and is_conflict(style, group) and every sample in group { samples.has(sample) }
+  }
+
+  first = samples.first() else return :unbounded
+  other = samples.first_where(sample => sample.raw != first.raw) else {
+    rival = samples.first_where(sample => sample.reading != first.reading) else return :unbounded
+    proof one_raw_has_one_reading(style, first, rival)
+    return :conflict([first, rival])
+  }
+
+  var region = parallelogram(style, first, other)
+  for sample in samples {
+    invariant region.comes_from(style, samples)
+
+    for side in Side.all {
+      invariant region.comes_from(style, samples)
+
+      fence = Fence(style, sample, side)
+      if region.opponents(fence) is some((a, b)) {
+        proof fences_conflict(a, b, fence)
+        return :conflict([a.sample, b.sample, sample])
+      }
+
+      region.cut(fence)
+    }
+  }
+
+  :region(region)
+}
+
+// Returns the region of two samples whose raw values differ.
+fn parallelogram(style: Style, a: Sample, b: Sample) -> Region {
+  (left, right) = if a.raw.compare(b.raw) < 0 { (a, b) } else { (b, a) }
+  Region {
+    style,
+    fences: [
+      Fence(style, left, :low),
+      Fence(style, right, :low),
+      Fence(style, left, :high),
+      Fence(style, right, :high),
+    ],
+  }
+}
+
+proof fn one_raw_has_one_reading(style: Style, a: Sample, b: Sample) {
+  require a.raw == b.raw, a.reading != b.reading
+
+  claim is_conflict(style, [a, b])
+
+  a.reading.equals_by_value(b.reading)
+  prove every formula: Formula {
+    if formula.prints(style, a.raw, a.reading) { not formula.prints(style, b.raw, b.reading) }
+  } by {
+    if formula.prints(style, b.raw, b.reading) {
+      rounding.reading_is_unique(
+        style,
+        formula.top_at(a.raw),
+        formula.divide.value(),
+        a.reading.value(),
+        b.reading.value(),
+      )
+    }
+  }
+}
+
+proof fn fences_conflict(a: Fence, b: Fence, c: Fence) {
+  require a.style == c.style, b.style == c.style
+  require every formula: Formula {
+    not (a.admits(formula) and b.admits(formula) and c.admits(formula))
+  }
+
+  claim is_conflict(c.style, [a.sample, b.sample, c.sample])
+
+  spec group = [a.sample, b.sample, c.sample]
+  prove every formula: Formula {
+    if formula.fits(c.style, group) {
+      a.admits(formula) and b.admits(formula) and c.admits(formula)
+    }
+  } by {
+    prove formula.prints(c.style, group[0].raw, group[0].reading)
+    prove formula.prints(c.style, group[1].raw, group[1].reading)
+    prove formula.prints(c.style, group[2].raw, group[2].reading)
+  }
+}
