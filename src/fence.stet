@@ -2,7 +2,7 @@
 // raw * slope + offset can be neither too low nor too high to round to its reading.
 import big { Integer }
 import ./formula { Formula, Sample }
-import ./fraction { Fraction, Limit, Side, product_sign }
+import ./fraction { Fraction, Limit, Positive, Side, product_sign }
 import ./rounding { Style }
 
 pub type Fence {
@@ -75,6 +75,29 @@ pub fn implied_limit(a: Fence, b: Fence, raw: Integer, side: Side) -> Limit? {
   }
 
   limit
+}
+
+// Returns the limit that two fences on opposite sides put on the slope. It's on the side of the
+// right-hand one: a line that starts above one point and ends below another is only so steep.
+pub fn slope_limit(left: Fence, right: Fence) -> Limit {
+  require left.side != right.side, left.sample.raw.compare(right.sample.raw) < 0
+
+  claim every formula: Formula {
+    if left.admits(formula) and right.admits(formula) {
+      result.admits(right.side, formula.multiply.value(), formula.divide.value())
+    }
+  }
+
+  top = right.limit.value.top.sub(left.limit.value.top)
+  bottom = right.sample.raw.sub(left.sample.raw).mul_int(2)
+  Limit { value: Fraction { top, bottom }, is_open: left.limit.is_open or right.limit.is_open }
+}
+
+// Returns this fence's limit on `add` in scale * (raw * slope.top + add) / slope.bottom.
+pub fn Fence.add_limit(self, slope: Fraction, scale: Positive) -> Limit {
+  value = @limit.divided_by(scale).value
+  top = value.top.mul(slope.bottom).sub(@sample.raw.mul(slope.top).mul(value.bottom))
+  Limit { value: Fraction { top, bottom: value.bottom }, is_open: @limit.is_open }
 }
 
 spec fn gap(formula: Formula, raw: Integer, value: Fraction) -> Int {

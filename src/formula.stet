@@ -22,6 +22,15 @@ pub spec fn Formula.fits(self, style: Style, samples: [Sample]) -> Bool {
   every sample in samples { @prints(style, sample.raw, sample.reading) }
 }
 
+// Whether multiply / divide is `scale` times `slope`.
+pub spec fn Formula.has_slope(self, slope: Fraction, scale: Int) -> Bool {
+  @multiply.value() * slope.bottom.value() == scale * slope.top.value() * @divide.value()
+}
+
+pub fn Formula.times(self, factor: Integer) -> Formula {
+  Formula { multiply: @multiply.mul(factor), add: @add.mul(factor), divide: @divide }
+}
+
 pub fn Formula.reading(self, style: Style, raw: Integer) -> Integer {
   claim @prints(style, raw, result)
 

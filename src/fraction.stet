@@ -44,6 +44,13 @@ pub fn Limit.implies(self, side: Side, other: Limit) -> Bool {
   if order == 0 { @is_open or not other.is_open } else { (order > 0) == (side is :low) }
 }
 
+pub fn Limit.divided_by(self, divisor: Positive) -> Limit {
+  Limit {
+    value: Fraction { top: @value.top, bottom: @value.bottom.mul(divisor) },
+    is_open: @is_open,
+  }
+}
+
 pub data Interval { low: Limit, high: Limit }
 
 pub spec fn Interval.holds(self, top: Int, bottom: Int) -> Bool {

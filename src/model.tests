@@ -66,6 +66,11 @@ pub fn model_fits(style: Style, pairs: [(Int, Int)]) -> Bool {
   })
 }
 
+// Whether the slope top / bottom fits, with some offset.
+pub fn model_slope_fits(style: Style, pairs: [(Int, Int)], top: Int, bottom: Int) -> Bool {
+  slope_bounds(style, pairs).all(b => is_within(4 * top * b.run, b.rise * bottom, b.is_open))
+}
+
 // Samples that one formula printed, except that each slip adds 1 to a reading or takes 1 from it.
 pub data Printout {
   style: Style,

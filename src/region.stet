@@ -1,9 +1,9 @@
 // Intersects the samples' inequalities. The slopes and offsets that satisfy them all form a convex
 // polygon, which may be as thin as a segment or a point, and may leave out some of its edges.
 import big { Integer }
-import ./fence { Fence, implied_limit, keeps_to }
+import ./fence { Fence, implied_limit, keeps_to, slope_limit }
 import ./formula { Formula, Sample }
-import ./fraction { Interval, Limit, Side }
+import ./fraction { Fraction, Interval, Limit, Positive, Side }
 import ./rounding { Style }
 
 // `fences` are the polygon's edges, in order around it: the low ones by their raw values, and then
@@ -37,6 +37,37 @@ pub fn Region.limit(self, raw: Integer, side: Side) -> Limit {
 
   at = @position(raw, side)
   implied_limit(@fence(at - 1), @fence(at), raw, side) else panic("a region is bounded")
+}
+
+// Returns the region's slopes. The extremes are at the two corners where low fences meet high ones.
+pub fn Region.slopes(self) -> Interval {
+  claim every formula: Formula {
+    if @admits(formula) {
+      result.holds(formula.multiply.value(), formula.divide.value())
+    }
+  }
+
+  first_high = @fences.partition_point(fence => fence.side is :low)
+  shallowest = (@fences[first_high], @fences[first_high - 1])
+  steepest = (@fences[0], @fences[@fences.size - 1])
+  if steepest.1.side is not :high { panic("the high fences come last") }
+  Interval {
+    low: slope_limit(shallowest.0, shallowest.1),
+    high: slope_limit(steepest.0, steepest.1),
+  }
+}
+
+// Returns the values of `add` that put scale * (raw * slope.top + add) / slope.bottom in the
+// region.
+pub fn Region.adds(self, slope: Fraction, scale: Positive) -> Interval {
+  var low = @fence(0).add_limit(slope, scale), high = @fence(-1).add_limit(slope, scale)
+  for fence in @fences {
+    limit = fence.add_limit(slope, scale)
+    edit tightest = if fence.side is :low { low } else { high }
+    if limit.implies(fence.side, tightest) { tightest = limit }
+  }
+
+  Interval { low, high }
 }
 
 // Finds a fence that its two neighbors imply, and so is no longer an edge.

@@ -1,0 +1,74 @@
+// Picks the simplest formula from a region.
+import ./formula { Formula, Sample }
+import ./fraction { Fraction, Interval, Positive, product_sign }
+import ./region { Region }
+import ./stern_brocot { simplest }
+
+// These are in the display's own units, while a sample and a region count in its last digit.
+pub data Offer { formula: Formula, slope: Fraction, slopes: Interval }
+
+// The region has to be that of the samples. `scale` is how many of the last digit make 1.
+pub fn simplest_offer(region: Region, samples: [Sample], scale: Positive) -> Offer {
+  claim result.formula.times(scale).fits(region.style, samples)
+  claim result.formula.has_slope(result.slope, 1)
+  claim every other: Formula {
+    every slope: Fraction {
+      if region.admits(other) and other.has_slope(slope, scale.value()) {
+        result.slopes.holds(slope.top.value(), slope.bottom.value())
+          and result.slope.bottom.value() <= slope.bottom.value()
+      }
+    }
+  }
+
+  in_digits = region.slopes()
+  slopes = Interval { low: in_digits.low.divided_by(scale), high: in_digits.high.divided_by(scale) }
+  prove every other: Formula {
+    every slope: Fraction {
+      if region.admits(other) and other.has_slope(slope, scale.value()) {
+        slopes.holds(slope.top.value(), slope.bottom.value())
+      }
+    }
+  } by {
+    if other.has_slope(slope, scale.value()) {
+      scaling_keeps_order(in_digits.low.value, slopes.low.value, other, slope, scale.value())
+      scaling_keeps_order(in_digits.high.value, slopes.high.value, other, slope, scale.value())
+    }
+  }
+
+  slope = simplest(slopes)
+
+  // If no whole number can be added, the fraction's bottom goes into the other two numbers.
+  add = simplest(region.adds(slope, scale))
+  formula = Formula {
+    multiply: slope.top.mul(add.bottom),
+    add: add.top,
+    divide: slope.bottom.mul(add.bottom),
+  }
+
+  if not formula.times(scale).reproduces(region.style, samples) {
+    panic("a formula in the region reproduces the samples")
+  }
+
+  Offer { formula, slope, slopes }
+}
+
+// Dividing a slope and a limit by the same scale leaves them in the same order.
+proof fn scaling_keeps_order(
+  end: Fraction,
+  scaled: Fraction,
+  formula: Formula,
+  slope: Fraction,
+  scale: Int,
+) {
+  spec before = end.gap_to(formula.multiply.value(), formula.divide.value())
+  spec after = scaled.gap_to(slope.top.value(), slope.bottom.value())
+
+  require scaled.top == end.top, scaled.bottom.value() == end.bottom.value() * scale
+  require formula.has_slope(slope, scale)
+
+  claim (before > 0) == (after > 0) and (before == 0) == (after == 0)
+
+  prove before * slope.bottom.value() == after * formula.divide.value()
+  product_sign(before, slope.bottom.value())
+  product_sign(after, formula.divide.value())
+}
