@@ -22,12 +22,22 @@ pub spec fn Formula.fits(self, style: Style, samples: [Sample]) -> Bool {
   every sample in samples { @prints(style, sample.raw, sample.reading) }
 }
 
+// The same for a formula in the display's own units. `scale` is how many of the last digit make 1.
+pub spec fn Formula.scaled_fits(self, scale: Integer, style: Style, samples: [Sample]) -> Bool {
+  every sample in samples {
+    style.rounds(@top_at(sample.raw) * scale.value(), @divide.value(), sample.reading.value())
+  }
+}
+
 // Whether multiply / divide is `scale` times `slope`.
 pub spec fn Formula.has_slope(self, slope: Fraction, scale: Int) -> Bool {
   @multiply.value() * slope.bottom.value() == scale * slope.top.value() * @divide.value()
 }
 
 pub fn Formula.times(self, factor: Integer) -> Formula {
+  claim result.divide == @divide
+  claim every raw: Integer { result.top_at(raw) == @top_at(raw) * factor.value() }
+
   Formula { multiply: @multiply.mul(factor), add: @add.mul(factor), divide: @divide }
 }
 

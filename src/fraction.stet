@@ -17,6 +17,13 @@ pub fn Fraction.compare(self, other: Fraction) -> Int {
   @top.mul(other.bottom).compare(other.top.mul(@bottom))
 }
 
+pub fn Fraction.reduced(self) -> Fraction {
+  common = @top.magnitude.gcd(@bottom.magnitude).to_integer()
+  top = @top.div_rem_floor(common) else panic("the bottom isn't 0")
+  bottom = @bottom.div_rem_floor(common) else panic("the bottom isn't 0")
+  Fraction { top: top.quotient, bottom: bottom.quotient }
+}
+
 pub type Side = low | high
 
 pub fn Side.opposite(self) -> Side {

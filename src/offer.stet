@@ -9,7 +9,7 @@ pub data Offer { formula: Formula, slope: Fraction, slopes: Interval }
 
 // The region has to be that of the samples. `scale` is how many of the last digit make 1.
 pub fn simplest_offer(region: Region, samples: [Sample], scale: Positive) -> Offer {
-  claim result.formula.times(scale).fits(region.style, samples)
+  claim result.formula.scaled_fits(scale, region.style, samples)
   claim result.formula.has_slope(result.slope, 1)
   claim every other: Formula {
     every slope: Fraction {

@@ -1,0 +1,75 @@
+// Tries each rounding style on the samples.
+import big { Integer }
+import ./formula { Formula, Sample }
+import ./fraction { Positive }
+import ./offer { Offer, simplest_offer }
+import ./region { Region, intersect, is_conflict }
+import ./rounding { Style }
+
+pub data Fit { region: Region, offer: Offer }
+pub type Outcome = fit(Fit) | conflict(List<Sample>)
+pub data Attempt { style: Style, outcome: Outcome }
+
+// Either the offer fits and the region has every formula that does, or some of the samples
+// conflict.
+pub spec fn Attempt.is_right(self, samples: [Sample], scale: Positive) -> Bool {
+  match @outcome {
+    :fit(fit) => fit.region.style == @style
+      and fit.offer.formula.scaled_fits(scale, @style, samples)
+      and every formula: Formula {
+        if formula.fits(@style, samples) { fit.region.admits(formula) }
+      }
+    :conflict(group) => group.size <= 3
+      and is_conflict(@style, group)
+      and every sample in group { samples.has(sample) }
+  }
+}
+
+pub type Recovery {
+  pub readonly samples: List<Sample>,
+  pub readonly places: Size,
+  pub readonly scale: Positive,
+  pub readonly attempts: List<Attempt>,
+}
+  claim @scale.value() == big.power(10, @places)
+  claim every attempt in @attempts { attempt.is_right(@samples, @scale) }
+
+// There aren't two different raw values, so nothing is known about the slope.
+pub data TooFewSamples {}
+
+pub fn recover(styles: [Style], samples: [Sample], places: Size) -> Recovery {
+  claim if succeeds { result.samples == samples and result.places == places }
+  claim if succeeds { result.attempts.map(attempt => attempt.style) == styles }
+
+  scale: Positive = Integer.from_int(10).pow(places)
+  var attempts = List<Attempt>()
+  for style in styles { attempts.push(try_style(style, samples, scale)) }
+  Recovery { samples, places, scale, attempts }
+}
+
+fn try_style(style: Style, samples: [Sample], scale: Positive) -> Attempt {
+  claim if succeeds { result.style == style and result.is_right(samples, scale) }
+
+  outcome: Outcome = match intersect(style, samples) {
+    :region(region) => :fit(Fit { region, offer: simplest_offer(region, samples, scale) })
+    :conflict(group) => :conflict(group)
+    :unbounded => fail TooFewSamples {}
+  }
+
+  Attempt { style, outcome }
+}
+
+// Returns the fit whose formula has the smallest divisor, and of several the earliest.
+pub fn Recovery.best(self) -> (Style, Formula)? {
+  var best: (Style, Formula)? = none
+  for attempt in @attempts {
+    :fit(fit) = attempt.outcome else continue
+    if best is some((_, formula)) and formula.divide.compare(fit.offer.formula.divide) <= 0 {
+      continue
+    }
+
+    best = (attempt.style, fit.offer.formula)
+  }
+
+  best
+}

@@ -1,0 +1,48 @@
+// Words the results.
+import unicode
+import ./formula { Formula, Sample }
+import ./fraction { Fraction, Interval, Limit }
+import ./recovery { Recovery }
+
+fn formula_text(formula: Formula) -> Text {
+  sign = if formula.add.negative { "-" } else { "+" }
+  "(raw * {formula.multiply} {sign} {formula.add.magnitude}) / {formula.divide}"
+}
+
+fn fraction_text(value: Fraction) -> Text {
+  Fraction { top, bottom } = value.reduced()
+  if bottom.to_int() == 1 { "{top}" } else { "{top}/{bottom}" }
+}
+
+fn comparison(limit: Limit) -> Str {
+  if limit.is_open { "<" } else { "<=" }
+}
+
+fn slopes_text(slopes: Interval) -> Text {
+  Interval { low, high } = slopes
+  "{fraction_text(low.value)} {comparison(low)} slope {comparison(high)} {fraction_text(high.value)}"
+}
+
+// Returns words such as "lines 2, 5 and 9".
+fn lines_text(group: [Sample]) -> Text {
+  var lines = group.map(sample => sample.line).sorted()
+  lines.dedup()
+  last = lines.pop() else panic("a conflict has samples")
+  "lines {lines.map(line => "{line}").join(", ")} and {last}"
+}
+
+// Returns a table with a row for each rounding style.
+pub fn formulas_text(recovery: Recovery) -> Text {
+  var rows: List<List<Text>> = [["rounding", "simplest formula", "what fits"]]
+  for attempt in recovery.attempts {
+    label: Text = attempt.style.label
+    rows.push(match attempt.outcome {
+      :fit(fit) => [label, formula_text(fit.offer.formula), slopes_text(fit.offer.slopes)]
+      :conflict(group) => [label, "none", "{lines_text(group)} conflict"]
+    })
+  }
+
+  count = recovery.samples.size.with_noun("sample", "samples")
+  precision = recovery.places.with_noun("decimal place", "decimal places")
+  "{count}, rounded to {precision}\n\n{unicode.format_table(rows, [])}"
+}
