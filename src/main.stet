@@ -62,7 +62,7 @@ fn run(options: Options) {
     :fit(samples) => {
       recovery = recover_from(samples, styles)
       print(report.formulas_text(recovery))
-      if recovery.best() is none { fail Failure.conflict("no formula fits") }
+      if recovery.best() is none { fail Failure.conflict(report.conflict_text(recovery)) }
     }
   }
 }
@@ -70,13 +70,14 @@ fn run(options: Options) {
 fn main() -> u8 {
   options = cli.read<Options>("unscale") catch e { return cli.report(e) }
   run(options) catch failure {
-    (exit_code, message) = match failure {
-      :conflict(message) => (u8(1), message)
-      :bad_input(message) => (u8(2), message)
-      :write_failed(message) => (u8(3), message)
+    return match failure {
+      :conflict(message) => {
+        io.print_error("unscale: {message}")
+        1
+      }
+      :bad_input(message) => io.report(2, "unscale: {system.unquoted_line(message)}")
+      :write_failed(message) => io.report(3, "unscale: {system.unquoted_line(message)}")
     }
-
-    return io.report(exit_code, "unscale: {system.unquoted_line(message)}")
   }
 
   0

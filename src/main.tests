@@ -44,6 +44,29 @@ test "--rounding leaves out the other styles" with scenarios {
   })
 }
 
+test "when nothing fits, the samples that conflict are named" with scenarios {
+  with_tool(() => {
+    result = run_command("fit -", input: oven.replace("24.9", "29.4"))
+    expect result.exit_code == 1 and not result.stdout.contains("raw *")
+    expect result.stderr == """
+      unscale: no formula fits, because these samples conflict:
+        line 2: 0 -40.0
+        line 4: 322 0.3
+        line 5: 519 29.4  (all the others fit without this one)
+
+      """
+  })
+}
+
+test "two readings of one raw value conflict" with scenarios {
+  with_tool(() => {
+    result = run_command("fit -", input: each("5 1\n5 2", "5 1\n5 2\n6 3"))
+    expect result.exit_code == 1
+    expect result.stderr.lines()[1..].map(line => line.first_bytes(13))
+      == ["  line 1: 5 1", "  line 2: 5 2"]
+  })
+}
+
 test "input that can't be used exits with 2, and says where" with scenarios {
   too_few = refusal("standard input: samples of at least two different raw values are needed")
   with_tool(() => {

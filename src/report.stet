@@ -1,7 +1,9 @@
 // Words the results.
 import unicode
+import ./conflict { conflicting_group, is_suspect }
 import ./formula { Formula, Sample }
 import ./fraction { Fraction, Interval, Limit }
+import ./reading { format_reading }
 import ./recovery { Recovery }
 
 fn formula_text(formula: Formula) -> Text {
@@ -45,4 +47,17 @@ pub fn formulas_text(recovery: Recovery) -> Text {
   count = recovery.samples.size.with_noun("sample", "samples")
   precision = recovery.places.with_noun("decimal place", "decimal places")
   "{count}, rounded to {precision}\n\n{unicode.format_table(rows, [])}"
+}
+
+// Returns the message for when nothing fits, with a line for each sample that's in conflict.
+pub fn conflict_text(recovery: Recovery) -> Text {
+  var text = "no formula fits, because these samples conflict:"
+  for sample in conflicting_group(recovery).sorted_by(sample => sample.line) {
+    text.add(
+      "\n  line {sample.line}: {sample.raw} {format_reading(sample.reading, recovery.places)}"
+    )
+    if is_suspect(recovery, sample) { text.add("  (all the others fit without this one)") }
+  }
+
+  text
 }

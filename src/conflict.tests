@@ -1,0 +1,43 @@
+import ./helpers { samples_of }
+import ./model { Printout, model_fits, model_round }
+import ./recovery { recover }
+import ./rounding { Style }
+
+fn anything_fits(pairs: [(Int, Int)]) -> Bool { Style.all.any(style => model_fits(style, pairs)) }
+
+fn without(pairs: [(Int, Int)], at: Int) -> List<(Int, Int)> { pairs[..at] + pairs[at + 1..] }
+
+fn expect_same_as_model(pairs: [(Int, Int)]) {
+  if anything_fits(pairs) { return }
+  recovery = recover(Style.all, samples_of(pairs), 0)
+  group = conflicting_group(recovery)
+  named = group.map(sample => pairs[sample.line - 1])
+  expect not anything_fits(named)
+  for at, sample in group {
+    expect anything_fits(without(named, at))
+    expect is_suspect(recovery, sample) == anything_fits(without(pairs, sample.line - 1))
+  }
+}
+
+test "the group conflicts in every style, and needs each of its samples" (printout: Printout) {
+  expect_same_as_model(printout.pairs())
+}
+
+test "the same holds for all small readings of four raw values" {
+  for code in 0..5.pow(4) {
+    readings = [1, 5, 25, 125].map(place => code / place % 5 - 2)
+    expect_same_as_model([(1, readings[0]), (0, readings[1]), (4, readings[2]), (2, readings[3])])
+  }
+}
+
+test "one misprint among many samples is the only suspect" {
+  var pairs =
+    List.filled_by(100, at => (at * 37 % 100, model_round(:half_away, at * 37 % 100 * 500, 93)))
+  misprint = each(0, 1, 50, 99)
+  pairs[misprint].1 += 9
+  recovery = recover(Style.all, samples_of(pairs), 0)
+  group = conflicting_group(recovery)
+  expect group.size == 3
+  expect group.filter(sample => is_suspect(recovery, sample)).map(sample => sample.line)
+    == [misprint + 1]
+}
