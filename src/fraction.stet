@@ -60,6 +60,15 @@ pub fn Limit.divided_by(self, divisor: Positive) -> Limit {
 
 pub data Interval { low: Limit, high: Limit }
 
+// Returns the interval that has this limit on `side`, and the other at its opposite end.
+pub fn Limit.paired_with(take self, side: Side, take other: Limit) -> Interval {
+  if side is :low {
+    Interval { low: self, high: other }
+  } else {
+    Interval { low: other, high: self }
+  }
+}
+
 pub spec fn Interval.holds(self, top: Int, bottom: Int) -> Bool {
   @low.admits(:low, top, bottom) and @high.admits(:high, top, bottom)
 }

@@ -104,11 +104,7 @@ fn Region.opponents(self, fence: Fence) -> (Fence, Fence)? {
   a = @fence(at - 1)
   b = @fence(at)
   limit = implied_limit(a, b, raw, side) else panic("a region is bounded")
-  left = match side {
-    :low => Interval { low: limit, high: fence.limit }
-    :high => Interval { low: fence.limit, high: limit }
-  }
-
+  left = limit.paired_with(side, fence.limit)
   if not left.is_empty() { return none }
   prove every formula: Formula { not left.holds(formula.top_at(raw), formula.divide.value()) } by {
     fraction.empty_holds_nothing(left, formula.top_at(raw), formula.divide.value())

@@ -1,6 +1,6 @@
 // The ways that a program may have rounded, and what a rounded number says about the exact one.
 import big { Integer }
-import ./fraction { Fraction, Limit, Side }
+import ./fraction { Fraction, Limit, Side, product_sign }
 
 pub table Style | label: Str    | mode: Round {
   half_away     | "half-away"   | :half_up
@@ -63,4 +63,54 @@ pub proof fn reading_is_unique(style: Style, top: Int, bottom: Int, a: Int, b: I
   require bottom > 0, style.rounds(top, bottom, a), style.rounds(top, bottom, b)
 
   claim a == b
+}
+
+// A larger value never rounds to a smaller reading.
+pub proof fn rounding_keeps_order(
+  style: Style,
+  value: Fraction,
+  rounded: Int,
+  top: Int,
+  bottom: Int,
+  reading: Int,
+) {
+  require bottom > 0, style.rounds(top, bottom, reading)
+  require style.rounds(value.top.value(), value.bottom.value(), rounded)
+
+  claim if value.gap_to(top, bottom) >= 0 { reading >= rounded }
+  claim if value.gap_to(top, bottom) <= 0 { reading <= rounded }
+
+  if value.gap_to(top, bottom) >= 0 {
+    rounds_no_lower(style, value.top.value(), value.bottom.value(), rounded, top, bottom, reading)
+  }
+
+  if value.gap_to(top, bottom) <= 0 {
+    rounds_no_lower(style, top, bottom, reading, value.top.value(), value.bottom.value(), rounded)
+  }
+}
+
+// If a / b <= c / d, and they round to r and s, then r <= s.
+proof fn rounds_no_lower(style: Style, a: Int, b: Int, r: Int, c: Int, d: Int, s: Int) {
+  require b > 0, d > 0, a * d <= c * b, style.rounds(a, b, r), style.rounds(c, d, s)
+
+  claim r <= s
+
+  passes_same_half(a, b, c, d, 2 * r)
+  passes_same_half(a, b, c, d, 2 * r - 1)
+  passes_same_half(a, b, c, d, 2 * r - 2)
+  passes_same_half(a, b, c, d, 0)
+  product_sign(r - s - 1, d)
+  product_sign(r - s - 2, d)
+  product_sign(r, b)
+  product_sign(s, d)
+}
+
+proof fn passes_same_half(a: Int, b: Int, c: Int, d: Int, halves: Int) {
+  require b > 0, d > 0, a * d <= c * b
+
+  claim if 2 * a >= halves * b { 2 * c >= halves * d }
+  claim if 2 * a > halves * b { 2 * c > halves * d }
+
+  product_sign(2 * a - halves * b, d)
+  product_sign(2 * c - halves * d, b)
 }
