@@ -59,3 +59,9 @@ pub fn Sheet.add_line(edit self, line: Int, bytes: [u8]) {
   @places = reading.places
   @samples.push(Sample { line, raw, reading: reading.digits })
 }
+
+// Reads a line that has one raw value to convert, or nothing.
+pub fn parse_value(line: Int, bytes: [u8]) -> Integer? {
+  text = content(line, bytes)
+  if text.is_empty() { none } else { parse_raw(line, text) }
+}

@@ -36,3 +36,9 @@ test "any line is either read or refused" (line: List<u8>) {
   sheet.add_line(1, line) catch _ { return }
   expect sheet.samples.is_empty() == line.cut('#').0.trim().is_empty()
 }
+
+test "a line of values has one whole number" {
+  expect parse_value(1, " -12 # first") == big.Integer.from_int(-12)
+  expect parse_value(1, " # nothing") is none
+  expect parse_value(7, each("1 2", "1,024", "1.0")) fails BadLine { line: 7, problem: :bad_raw }
+}

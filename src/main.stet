@@ -1,14 +1,17 @@
 // The command line, the files and the exit codes. Only this module uses ports.
+import big { Integer }
 import cli
 import io
 import system
-import ./input { BadLine, Sheet }
+import ./conversion { convert }
+import ./input { BadLine, Sheet, parse_value }
 import ./recovery { Recovery, TooFewSamples, recover }
 import ./report
 import ./rounding { Style }
 
 // Recovers the formula behind a lost program's readings. Each line of SAMPLES has a raw whole
-// number and the reading that was printed for it, as in "512 25.0".
+// number and the reading that was printed for it, as in "512 25.0". Either file may be -,
+// for standard input.
 data Options {
   rounding: List<Style>,  // try only this rounding style
   command: Command,
@@ -16,6 +19,8 @@ data Options {
 
 type Command =
   | fit(samples: cli.FileOrDash)  // print the simplest formula for each rounding style
+  // convert one raw value per line, to CSV
+  | convert(samples: cli.FileOrDash, values: cli.FileOrDash)
 
 Options is cli.Cli { rounding as "-r --rounding", command as "COMMAND" }
 
@@ -50,20 +55,54 @@ fn recover_from(file: cli.FileOrDash, styles: [Style]) -> Recovery {
   }
 }
 
-fn print(text: Str) {
-  io.with_stdout(add => add(text)) catch e {
-    fail Failure.write_failed("the output is incomplete: {e.text()}")
+fn read_values(file: cli.FileOrDash) -> List<Integer> {
+  var values = List<Integer>()
+  read_lines(file, (line, bytes) => {
+    if parse_value(line, bytes) is some(raw) { values.push(raw) }
+  })
+
+  values
+}
+
+fn require_a_fit(recovery: Recovery) {
+  if recovery.best() is none { fail Failure.conflict(report.conflict_text(recovery)) }
+}
+
+fn write_failure(error: io.Error) -> Failure {
+  :write_failed("the output is incomplete: {error.text()}")
+}
+
+fn run_fit(samples: cli.FileOrDash, styles: [Style]) {
+  recovery = recover_from(samples, styles)
+  io.with_stdout(add => add(report.formulas_text(recovery))) catch e { fail write_failure(e) }
+  require_a_fit(recovery)
+}
+
+fn run_convert(samples: cli.FileOrDash, values: cli.FileOrDash, styles: [Style]) {
+  if samples.file() is none and values.file() is none {
+    fail Failure.bad_input("only one of SAMPLES and VALUES can be standard input")
+  }
+
+  recovery = recover_from(samples, styles)
+  require_a_fit(recovery)
+
+  // Every value is read first, so that a bad line can't leave output that looks complete.
+  raws = read_values(values)
+  io.with_stdout(add => {
+    add(report.conversions_header)
+    for raw in raws {
+      add(report.conversion_row(raw, convert(recovery, raw), recovery.places))
+    }
+  }) catch e {
+    fail write_failure(e)
   }
 }
 
 fn run(options: Options) {
   styles = Style.all.filter(style => options.rounding.is_empty() or options.rounding.has(style))
   match options.command {
-    :fit(samples) => {
-      recovery = recover_from(samples, styles)
-      print(report.formulas_text(recovery))
-      if recovery.best() is none { fail Failure.conflict(report.conflict_text(recovery)) }
-    }
+    :fit(samples) => run_fit(samples, styles)
+    :convert(samples, values) => run_convert(samples, values, styles)
   }
 }
 

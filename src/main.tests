@@ -82,6 +82,39 @@ test "input that can't be used exits with 2, and says where" with scenarios {
   })
 }
 
+test "convert marks each value, in the order given" with scenarios {
+  stdout = """
+    raw,reading,status,lowest,highest
+    519,24.9,certain,24.9,24.9
+    320,0.0,certain,0.0,0.0
+    400,10.0,certain,10.0,10.0
+    401,10.1,certain,10.1,10.1
+    318,-0.3,uncertain,-0.3,-0.2
+    5000,585.0,uncertain,584.8,585.2
+    -8,-41.0,certain,-41.0,-41.0
+    519,24.9,certain,24.9,24.9
+
+    """
+  with_tool(() => {
+    input = "519\n320\n\n400 # a comment\n401\n318\n5000\n-8\n519"
+    expect run_command("convert oven -", input: input) == CommandResult { stdout }
+  })
+}
+
+test "convert prints nothing unless it can convert everything" with scenarios {
+  with_tool(() => {
+    expect run_command("convert oven -", input: "1\n2.5")
+      == refusal("standard input: line 2: a raw value has to be a whole number, such as 512")
+    expect run_command("convert - -", input: oven)
+      == refusal("only one of SAMPLES and VALUES can be standard input")
+
+    result = run_command("convert oven - -r toward-zero", input: "1")
+    expect result.exit_code == 1
+      and result.stdout == ""
+      and result.stderr.contains("line 4: 322 0.3")
+  })
+}
+
 test "a reader that goes away ends the tool with 141" with scenarios {
   with_tool(() => {
     process = start_command("fit oven")

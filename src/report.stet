@@ -1,6 +1,8 @@
 // Words the results.
+import big { Integer }
 import unicode
 import ./conflict { conflicting_group, is_suspect }
+import ./conversion { Conversion }
 import ./formula { Formula, Sample }
 import ./fraction { Fraction, Interval, Limit }
 import ./reading { format_reading }
@@ -60,4 +62,14 @@ pub fn conflict_text(recovery: Recovery) -> Text {
   }
 
   text
+}
+
+pub const conversions_header = "raw,reading,status,lowest,highest\n"
+
+pub fn conversion_row(raw: Integer, conversion: Conversion, places: Size) -> Text {
+  status = if conversion.is_certain() { "certain" } else { "uncertain" }
+  reading = format_reading(conversion.reading, places)
+  lowest = format_reading(conversion.lowest, places)
+  highest = format_reading(conversion.highest, places)
+  "{raw},{reading},{status},{lowest},{highest}\n"
 }
