@@ -20,6 +20,20 @@ pub fn convert(recovery: Recovery, raw: Integer) -> Conversion {
   claim result.lowest.value() <= result.reading.value() <= result.highest.value()
   claim every attempt in recovery.attempts { covers(result, attempt.style, recovery.samples, raw) }
 
+  // Whichever fitting formula the lost program had, it printed exactly what's marked certain.
+  claim if result.is_certain() {
+    every attempt in recovery.attempts {
+      every lost: Formula {
+        every printed: Integer {
+          if lost.fits(attempt.style, recovery.samples)
+              and lost.prints(attempt.style, raw, printed) {
+            printed.value() == result.reading.value()
+          }
+        }
+      }
+    }
+  }
+
   (style, formula) = recovery.best() else panic("something fits")
   reading = formula.times(recovery.scale).reading(style, raw)
   var conversion = Conversion { reading, lowest: reading, highest: reading }

@@ -7,18 +7,23 @@ import ./stern_brocot { simplest }
 // These are in the display's own units, while a sample and a region count in its last digit.
 pub data Offer { formula: Formula, slope: Fraction, slopes: Interval }
 
-// The region has to be that of the samples. `scale` is how many of the last digit make 1.
-pub fn simplest_offer(region: Region, samples: [Sample], scale: Positive) -> Offer {
-  claim result.formula.scaled_fits(scale, region.style, samples)
-  claim result.formula.has_slope(result.slope, 1)
-  claim every other: Formula {
+// Whether every slope in the region is among `slopes`, and none has a smaller bottom than the
+// offer's.
+pub spec fn Offer.is_simplest(self, region: Region, scale: Positive) -> Bool {
+  @formula.has_slope(@slope, 1) and every other: Formula {
     every slope: Fraction {
       if region.admits(other) and other.has_slope(slope, scale.value()) {
-        result.slopes.holds(slope.top.value(), slope.bottom.value())
-          and result.slope.bottom.value() <= slope.bottom.value()
+        @slopes.holds(slope.top.value(), slope.bottom.value())
+          and @slope.bottom.value() <= slope.bottom.value()
       }
     }
   }
+}
+
+// The region has to be that of the samples. `scale` is how many of the last digit make 1.
+pub fn simplest_offer(region: Region, samples: [Sample], scale: Positive) -> Offer {
+  claim result.formula.scaled_fits(scale, region.style, samples)
+  claim result.is_simplest(region, scale)
 
   in_digits = region.slopes()
   slopes = Interval { low: in_digits.low.divided_by(scale), high: in_digits.high.divided_by(scale) }

@@ -16,6 +16,7 @@ pub spec fn Attempt.is_right(self, samples: [Sample], scale: Positive) -> Bool {
   match @outcome {
     :fit(fit) => fit.region.style == @style
       and fit.offer.formula.scaled_fits(scale, @style, samples)
+      and fit.offer.is_simplest(fit.region, scale)
       and every formula: Formula {
         if formula.fits(@style, samples) { fit.region.admits(formula) }
       }
@@ -59,7 +60,7 @@ fn try_style(style: Style, samples: [Sample], scale: Positive) -> Attempt {
   Attempt { style, outcome }
 }
 
-// Returns the fit whose formula has the smallest divisor, and of several the earliest.
+// Returns the offered formula with the smallest divisor, and of several the earliest style's.
 pub fn Recovery.best(self) -> (Style, Formula)? {
   var best: (Style, Formula)? = none
   for attempt in @attempts {
