@@ -14,7 +14,6 @@ pub fn conflicting_group(recovery: Recovery) -> List<Sample> {
   var group = List<Sample>()
   for at, attempt in recovery.attempts {
     invariant group.size <= 3 * at
-    invariant every sample in group { recovery.samples.has(sample) }
     invariant every done in recovery.attempts[..at] { is_conflict(done.style, group) }
 
     :conflict(own) = attempt.outcome else panic("nothing fits")

@@ -98,9 +98,6 @@ pub proof fn gaps_are_ordered(a: Fraction, b: Fraction, top: Int, bottom: Int) {
 
   prove a.gap_to(top, bottom) * b.bottom.value()
     == b.gap_to(top, bottom) * a.bottom.value() + distance * bottom
-  product_sign(a.gap_to(top, bottom), b.bottom.value())
-  product_sign(b.gap_to(top, bottom), a.bottom.value())
-  product_sign(distance, bottom)
 }
 
 pub proof fn product_sign(a: Int, b: Int) {

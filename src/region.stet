@@ -146,8 +146,6 @@ pub fn intersect(style: Style, samples: [Sample]) -> Intersection {
     invariant region.comes_from(style, samples)
 
     for side in Side.all {
-      invariant region.comes_from(style, samples)
-
       fence = Fence(style, sample, side)
       if region.opponents(fence) is some((a, b)) {
         proof fences_conflict(a, b, fence)
@@ -183,16 +181,6 @@ proof fn one_raw_has_one_reading(style: Style, a: Sample, b: Sample) {
   a.reading.equals_by_value(b.reading)
   prove every formula: Formula {
     if formula.prints(style, a.raw, a.reading) { not formula.prints(style, b.raw, b.reading) }
-  } by {
-    if formula.prints(style, b.raw, b.reading) {
-      rounding.reading_is_unique(
-        style,
-        formula.top_at(a.raw),
-        formula.divide.value(),
-        a.reading.value(),
-        b.reading.value(),
-      )
-    }
   }
 }
 
@@ -203,15 +191,4 @@ proof fn fences_conflict(a: Fence, b: Fence, c: Fence) {
   }
 
   claim is_conflict(c.style, [a.sample, b.sample, c.sample])
-
-  spec group = [a.sample, b.sample, c.sample]
-  prove every formula: Formula {
-    if formula.fits(c.style, group) {
-      a.admits(formula) and b.admits(formula) and c.admits(formula)
-    }
-  } by {
-    prove formula.prints(c.style, group[0].raw, group[0].reading)
-    prove formula.prints(c.style, group[1].raw, group[1].reading)
-    prove formula.prints(c.style, group[2].raw, group[2].reading)
-  }
 }

@@ -59,12 +59,6 @@ pub proof fn limits_are_exact(style: Style, reading: Integer, top: Int, bottom: 
       and style.limit(reading, :high).admits(:high, top, bottom))
 }
 
-pub proof fn reading_is_unique(style: Style, top: Int, bottom: Int, a: Int, b: Int) {
-  require bottom > 0, style.rounds(top, bottom, a), style.rounds(top, bottom, b)
-
-  claim a == b
-}
-
 // A larger value never rounds to a smaller reading.
 pub proof fn rounding_keeps_order(
   style: Style,
@@ -95,14 +89,7 @@ proof fn rounds_no_lower(style: Style, a: Int, b: Int, r: Int, c: Int, d: Int, s
 
   claim r <= s
 
-  passes_same_half(a, b, c, d, 2 * r)
   passes_same_half(a, b, c, d, 2 * r - 1)
-  passes_same_half(a, b, c, d, 2 * r - 2)
-  passes_same_half(a, b, c, d, 0)
-  product_sign(r - s - 1, d)
-  product_sign(r - s - 2, d)
-  product_sign(r, b)
-  product_sign(s, d)
 }
 
 proof fn passes_same_half(a: Int, b: Int, c: Int, d: Int, halves: Int) {
@@ -110,7 +97,4 @@ proof fn passes_same_half(a: Int, b: Int, c: Int, d: Int, halves: Int) {
 
   claim if 2 * a >= halves * b { 2 * c >= halves * d }
   claim if 2 * a > halves * b { 2 * c > halves * d }
-
-  product_sign(2 * a - halves * b, d)
-  product_sign(2 * c - halves * d, b)
 }

@@ -80,6 +80,8 @@ pub fn simplest(interval: Interval) -> Fraction {
 
   loop {
     invariant left.misses(interval.low, :low) and right.misses(interval.high, :high)
+
+    // The two stay neighbors in the tree, so their mediant is the simplest fraction between them.
     invariant determinant(left, right) == 1
 
     middle = left.mediant(right)
@@ -115,8 +117,6 @@ proof fn nothing_simpler_between(left: Node, right: Node, interval: Interval, ot
   lies_beyond(right, interval.high, :high, other)
   prove lefts * left.bottom.value() + rights * right.bottom.value()
     == other.bottom.value() * determinant(left, right)
-  product_sign(lefts - 1, left.bottom.value())
-  product_sign(rights - 1, right.bottom.value())
 }
 
 proof fn lies_beyond(node: Node, limit: Limit, side: Side, inside: Fraction) {
@@ -131,7 +131,6 @@ proof fn lies_beyond(node: Node, limit: Limit, side: Side, inside: Fraction) {
   spec depth = limit.value.gap_to(inside.top.value(), inside.bottom.value())
   prove inside.gap_to(top, bottom) * limit.value.bottom.value()
     == limit.value.gap_to(top, bottom) * inside.bottom.value() - depth * bottom
-  product_sign(inside.gap_to(top, bottom), limit.value.bottom.value())
   product_sign(limit.value.gap_to(top, bottom), inside.bottom.value())
   product_sign(depth, bottom)
   product_sign(top, limit.value.bottom.value())
