@@ -18,3 +18,16 @@
 3. I'm told that samples conflict only if no formula fits them, and the group that's named is small.
 4. The slope that I'm offered is the simplest one that fits.
 5. No line of my files is skipped or misread silently, and no number is too large to be exact.
+
+## Other rules
+- Samples need at least two different raw values, or the file is refused. Two different readings of
+  one raw value are a conflict, and a repeated sample is harmless.
+- Every well-formed sample is accepted. A malformed line stops the run, and is never left out.
+- A reading may be written as `.5`, `5.` or `+007`. Exponents, units, thousands separators and
+  decimal commas aren't understood, and a line that has a comma is split there.
+- A slope is simplest in the display's own units, such as volts, and not in units of its last digit.
+  Of several whole numbers, the nearest to zero is chosen. The number to add is then the simplest
+  that fits, and if it's a fraction, all three numbers are multiplied by its denominator.
+- If several offers share the smallest divisor, `convert` uses the first in the table's order.
+- `convert` keeps the values' order and repeats. It prints nothing if a line is malformed or no
+  formula fits, and uncertain values don't change its exit code.
