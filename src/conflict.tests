@@ -1,11 +1,9 @@
-import ./helpers { samples_of }
+import ./helpers { samples_of, without }
 import ./model { Printout, model_fits, model_round }
 import ./recovery { recover }
 import ./rounding { Style }
 
 fn anything_fits(pairs: [(Int, Int)]) -> Bool { Style.all.any(style => model_fits(style, pairs)) }
-
-fn without(pairs: [(Int, Int)], at: Int) -> List<(Int, Int)> { pairs[..at] + pairs[at + 1..] }
 
 fn expect_same_as_model(pairs: [(Int, Int)]) {
   if anything_fits(pairs) { return }

@@ -14,3 +14,5 @@ pub fn samples_of(pairs: [(Int, Int)]) -> List<Sample> {
     Sample { line: at + 1, raw: integer(pairs[at].0), reading: integer(pairs[at].1) }
   })
 }
+
+pub fn without(pairs: [(Int, Int)], at: Int) -> List<(Int, Int)> { pairs[..at] + pairs[at + 1..] }

@@ -67,6 +67,23 @@ test "two readings of one raw value conflict" with scenarios {
   })
 }
 
+test "a row of the table names no spare sample" with scenarios {
+  stdout = """
+    3 samples, rounded to 0 decimal places
+
+    rounding     simplest formula  what fits
+    half-away    none              lines 2 and 3 conflict
+    half-even    none              lines 2 and 3 conflict
+    toward-zero  none              lines 2 and 3 conflict
+    floor        none              lines 2 and 3 conflict
+    ceiling      none              lines 2 and 3 conflict
+
+    """
+  with_tool(() => {
+    expect run_command("fit -", input: each("0 0\n5 5\n5 6", "0 0\n5 5\n5 4")).stdout == stdout
+  })
+}
+
 test "input that can't be used exits with 2, and says where" with scenarios {
   too_few = refusal("standard input: samples of at least two different raw values are needed")
   with_tool(() => {

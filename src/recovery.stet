@@ -5,6 +5,7 @@ import ./fraction { Positive }
 import ./offer { Offer, simplest_offer }
 import ./region { Region, intersect, is_conflict }
 import ./rounding { Style }
+import ./spare { without_spares }
 
 pub data Fit { region: Region, offer: Offer }
 pub type Outcome = fit(Fit) | conflict(List<Sample>)
@@ -53,12 +54,14 @@ fn try_style(style: Style, samples: [Sample], scale: Positive) -> Attempt {
 
   outcome: Outcome = match intersect(style, samples) {
     :region(region) => :fit(Fit { region, offer: simplest_offer(region, samples, scale) })
-    :conflict(group) => :conflict(group)
+    :conflict(group) => :conflict(without_spares([style], group))
     :unbounded => fail TooFewSamples {}
   }
 
   Attempt { style, outcome }
 }
+
+pub fn Recovery.styles(self) -> List<Style> { @attempts.map(attempt => attempt.style) }
 
 // Returns the offered formula with the smallest divisor, and of several the earliest style's.
 pub fn Recovery.best(self) -> (Style, Formula)? {
