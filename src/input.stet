@@ -2,7 +2,7 @@
 import big { Integer }
 import system
 import ./formula { Sample }
-import ./reading { parse_reading }
+import ./reading { is_decimal, parse_reading, places_in, spells }
 
 pub type Problem =
   | not_text
@@ -25,22 +25,83 @@ pub fn BadLine.message(self) -> Text {
   "line {@line}: {reason}"
 }
 
+spec fn before_comment(bytes: [u8]) -> [u8] { bytes[..bytes.find_or_end('#')] }
+
+// Only a line with nothing but white space before its comment may be passed over.
+pub spec fn is_blank(bytes: [u8]) -> Bool {
+  every byte in before_comment(bytes) { byte.is_space() }
+}
+
+spec fn is_text(bytes: [u8]) -> Bool {
+  not bytes.trim_end().has('\r') and is_utf8(before_comment(bytes).trim())
+}
+
+spec fn fields_of(bytes: [u8]) -> List<List<u8>> {
+  text = before_comment(bytes).trim()
+  if text.has(',') { text.parts(',').map(field => field.trim()) } else { text.word_list() }
+}
+
+spec fn is_whole(text: [u8]) -> Bool { is_decimal(text) and not text.has('.') }
+
+// Whether the line has this sample's two numbers, and nothing else but a comment.
+pub spec fn states_sample(bytes: [u8], sample: Sample, places: Int) -> Bool {
+  fields = fields_of(bytes)
+  fields.size == 2
+    and spells(fields[0], sample.raw.value(), 0)
+    and spells(fields[1], sample.reading.value(), places)
+}
+
+// Whether the line has this number, and nothing else but a comment.
+pub spec fn states_value(bytes: [u8], raw: Integer) -> Bool {
+  spells(before_comment(bytes).trim(), raw.value(), 0)
+}
+
 // Returns a line without its comment, which may be in any encoding.
 fn content(line: Int, bytes: [u8]) -> Str {
+  claim succeeds == is_text(bytes)
+  claim if succeeds { result == before_comment(bytes).trim() }
+  claim if succeeds { result.is_empty() == is_blank(bytes) }
+  claim if fails bad { bad.line == line }
+
   // In a file whose lines end in CR alone, one comment would hide all that follows it.
   if bytes.trim_end().has('\r') { fail BadLine { line, problem: :not_text } }
   bytes.cut('#').0.trim().utf8() else fail BadLine { line, problem: :not_text }
 }
 
 fn parse_raw(line: Int, text: Str) -> Integer {
+  claim succeeds == is_whole(text)
+  claim if succeeds { spells(text, result.value(), 0) }
+  claim if fails bad { bad.line == line }
+
   Integer.parse_decimal(text, system.no_limit) else fail BadLine { line, problem: :bad_raw }
 }
 
 // Samples whose readings all have the same number of decimal places.
 pub data Sheet { samples: List<Sample> = [], places: Size = 0 }
 
+spec fn Sheet.accepts(self, bytes: [u8]) -> Bool {
+  fields = fields_of(bytes)
+  fields.size == 2
+    and is_whole(fields[0])
+    and is_decimal(fields[1])
+    and (@samples.size == 0 or places_in(fields[1]) == @places)
+}
+
 // Adds a line that has a raw value and a reading, with spaces, tabs or a comma between them.
 pub fn Sheet.add_line(edit self, line: Int, bytes: [u8]) {
+  claim succeeds == (is_text(bytes) and (is_blank(bytes) or (old self).accepts(bytes)))
+  claim if fails bad { bad.line == line }
+  claim if fails or is_blank(bytes) { self == old self }
+  claim if succeeds and not is_blank(bytes) {
+    @samples.last() is some(sample)
+      and @samples == old @samples + [sample]
+      and sample.line == line
+      and states_sample(bytes, sample, @places)
+  }
+
+  // The samples that were read before keep their meaning.
+  claim if not (old @samples).is_empty() { @places == old @places }
+
   text = content(line, bytes)
   if text.is_empty() { return }
   fields = if text.has(',') {
@@ -62,6 +123,12 @@ pub fn Sheet.add_line(edit self, line: Int, bytes: [u8]) {
 
 // Reads a line that has one raw value to convert, or nothing.
 pub fn parse_value(line: Int, bytes: [u8]) -> Integer? {
+  claim succeeds == (is_text(bytes) and (is_blank(bytes) or is_whole(before_comment(bytes).trim())))
+  claim if fails bad { bad.line == line }
+  claim if succeeds {
+    if result is some(raw) { states_value(bytes, raw) } else { is_blank(bytes) }
+  }
+
   text = content(line, bytes)
   if text.is_empty() { none } else { parse_raw(line, text) }
 }

@@ -7,6 +7,8 @@ pub data Reading { digits: Integer, places: Size }
 
 spec fn digits_in(text: [u8]) -> [u8] { text.filter(byte => byte.is_digit()) }
 
+pub spec fn places_in(text: [u8]) -> Int { max(text.size - text.find_or_end('.') - 1, 0) }
+
 // Whether the text is an optional sign, and then digits with at most one point before, among or
 // after them.
 pub spec fn is_decimal(text: [u8]) -> Bool {
@@ -22,7 +24,7 @@ pub spec fn spells(text: [u8], digits: Int, places: Int) -> Bool {
   magnitude = value_of_digits(digits_in(text), 10)
   is_decimal(text)
     and digits == (if text[0] == '-' { -magnitude } else { magnitude })
-    and places == max(text.size - text.find_or_end('.') - 1, 0)
+    and places == places_in(text)
 }
 
 pub fn parse_reading(text: Str) -> Reading? {
