@@ -1,5 +1,5 @@
 // These tests run the real main on a simulated machine.
-import server/scenarios { CommandResult, run_command, start_command }
+import server/scenarios { CommandResult, run_command, start_command, write_file }
 
 // The lost program showed raw / 8 - 40, with ties rounded away from zero.
 const oven = "# raw printed\n0 -40.0\n137 -22.9\n322 0.3\n519 24.9\n642 40.3\n1001 85.1\n"
@@ -129,6 +129,55 @@ test "convert prints nothing unless it can convert everything" with scenarios {
     expect result.exit_code == 1
       and result.stdout == ""
       and result.stderr.contains("line 4: 322 0.3")
+  })
+}
+
+type LineKind = numbers | commented | blank | comment
+type FewLines = List<(LineKind, Bool)> where it.size <= 8  // Each says whether it ends in CR LF.
+data Layout { lines: FewLines, has_byte_order_mark: Bool, has_last_ending: Bool }
+
+// A line that has numbers gets its own position, and then `rest`.
+fn Layout.text(self, rest: Str, last_line: Str) -> Text {
+  var text = if @has_byte_order_mark { "\u{feff}" } else { "" }
+  for at, (kind, has_cr) in @lines {
+    text.add(match kind {
+      :numbers => "{at}{rest}"
+      :commented => "\t{at}{rest}# 7, 7"
+      :blank => ""
+      :comment => " # 7 7"
+    })
+
+    text.add(if has_cr { "\r\n" } else { "\n" })
+  }
+
+  text + last_line + if @has_last_ending { "\n" } else { "" }
+}
+
+fn Layout.raws(self) -> List<Int> {
+  List.filled_by(@lines.size, at => at).filter(at => @lines[at].0 is :numbers | :commented)
+}
+
+test "every line of a file is read, in any layout" (layout: Layout) with scenarios {
+  raws = layout.raws() + [98, 99]
+  with_tool(() => {
+    write_file("samples", layout.text(" 1.5", "98 1.5\n99 1.5"))
+    expect run_command("fit samples").stdout.starts_with("{raws.size} samples, ")
+
+    rows = run_command("convert samples -", input: layout.text("", "98\n99")).stdout.lines()
+    expect rows[1..].map(row => row.cut(',').0.to_int()) == raws.map(raw => some(raw))
+  })
+}
+
+test "a bad line is named by its file and number, in any layout" (layout: Layout) with scenarios {
+  place = "bad: line {layout.lines.size + 1}"
+  with_tool(() => {
+    write_file("bad", layout.text(" 1.5", "99"))
+    expect run_command("fit bad")
+      == refusal("{place}: expected a raw value and its reading, such as 512 25.0")
+
+    write_file("bad", layout.text("", "98\r99"))
+    expect run_command("convert oven bad")
+      == refusal("{place}: expected UTF-8 text, with lines that end in LF or CR LF")
   })
 }
 

@@ -5,6 +5,7 @@ import os
 import random
 import re
 import subprocess
+import sys
 from fractions import Fraction
 
 HALF = Fraction(1, 2)
@@ -131,8 +132,18 @@ def check_large_case(rng):
     assert len(lines) == 3 and len(samples) - 1 in lines, lines
 
 
+def check_long_numbers():
+    """Each line is longer than one read, and each number longer than a parser's default limit."""
+    raw = 10**70_000 + 7
+    write_samples([(0, 0), (raw, -3 * raw)], 2)
+    assert conversions([raw]) == [(-3 * raw, "certain", -3 * raw, -3 * raw)]
+
+
 if __name__ == "__main__":
+    if hasattr(sys, "set_int_max_str_digits"):
+        sys.set_int_max_str_digits(0)
     rng = random.Random(1)
     for _ in range(200):
         check_small_case(rng)
     check_large_case(rng)
+    check_long_numbers()

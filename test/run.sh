@@ -29,8 +29,13 @@ expect_text out 'lines 1, 2 and 3 conflict'
 expect_exit 2 "$PROGRAM" fit missing
 expect_text err 'no such file or folder'
 
+# Input that can't be read isn't taken for an empty file.
+expect_exit 2 sh -c '"$PROGRAM" convert samples - < .'
+test ! -s out
+
 if [ -w /dev/full ]; then
   expect_exit 3 sh -c '"$PROGRAM" fit samples > /dev/full'
+  expect_exit 3 sh -c 'echo 1 | "$PROGRAM" convert samples - > /dev/full'
 fi
 
 expect_exit 0 "$PROGRAM" --help
