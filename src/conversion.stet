@@ -1,6 +1,6 @@
 // Converts a raw value, and works out how sure the result is.
 import big { Integer }
-import ./formula { Formula, Sample }
+import ./formula { Candidate, Sample }
 import ./fraction { Side }
 import ./recovery { Recovery }
 import ./region { Region }
@@ -23,7 +23,7 @@ pub fn convert(recovery: Recovery, raw: Integer) -> Conversion {
   // Whichever fitting formula the lost program had, it printed exactly what's marked certain.
   claim if result.is_certain() {
     every attempt in recovery.attempts {
-      every lost: Formula {
+      every lost: Candidate {
         every printed: Integer {
           if lost.fits(attempt.style, recovery.samples)
               and lost.prints(attempt.style, raw, printed) {
@@ -55,7 +55,7 @@ pub fn convert(recovery: Recovery, raw: Integer) -> Conversion {
 
 // Whether each formula that fits the samples in this style prints a reading in the range.
 pub spec fn covers(conversion: Conversion, style: Style, samples: [Sample], raw: Integer) -> Bool {
-  every formula: Formula {
+  every formula: Candidate {
     every reading: Integer {
       if formula.fits(style, samples) and formula.prints(style, raw, reading) {
         conversion.lowest.value() <= reading.value() <= conversion.highest.value()
@@ -66,7 +66,7 @@ pub spec fn covers(conversion: Conversion, style: Style, samples: [Sample], raw:
 
 // Returns the lowest or the highest reading that any formula in the region prints for `raw`.
 fn extreme_reading(region: Region, raw: Integer, side: Side) -> Integer {
-  claim every formula: Formula {
+  claim every formula: Candidate {
     every reading: Integer {
       if region.admits(formula) and formula.prints(region.style, raw, reading) {
         stops_at(result, side, reading)
@@ -86,7 +86,7 @@ fn extreme_reading(region: Region, raw: Integer, side: Side) -> Integer {
     nearest
   }
 
-  prove every formula: Formula {
+  prove every formula: Candidate {
     every reading: Integer {
       if region.admits(formula) and formula.prints(region.style, raw, reading) {
         stops_at(extreme, side, reading)
@@ -94,7 +94,7 @@ fn extreme_reading(region: Region, raw: Integer, side: Side) -> Integer {
     }
   } by {
     spec top = formula.top_at(raw)
-    spec bottom = formula.divide.value()
+    spec bottom = formula.divide
     rounding.rounding_keeps_order(
       region.style,
       exact,

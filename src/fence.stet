@@ -1,7 +1,7 @@
 // A fence is one inequality on a formula's slope and offset. Each sample gives two, since
 // raw * slope + offset can be neither too low nor too high to round to its reading.
 import big { Integer }
-import ./formula { Formula, Sample }
+import ./formula { Candidate, Sample }
 import ./fraction { Fraction, Limit, Positive, Side, product_sign }
 import ./rounding { Style }
 
@@ -13,18 +13,18 @@ pub type Fence {
 }
   claim @limit.value.bottom.value() == 2
   // A fence never shuts out a formula that reproduces its sample.
-  claim every formula: Formula {
+  claim every formula: Candidate {
     if formula.prints(@style, @sample.raw, @sample.reading) {
       keeps_to(formula, @sample.raw, @side, @limit)
     }
   }
 
 // Whether the formula's value for `raw`, before it's rounded, is within the limit.
-pub spec fn keeps_to(formula: Formula, raw: Integer, side: Side, limit: Limit) -> Bool {
-  limit.admits(side, formula.top_at(raw), formula.divide.value())
+pub spec fn keeps_to(formula: Candidate, raw: Integer, side: Side, limit: Limit) -> Bool {
+  limit.admits(side, formula.top_at(raw), formula.divide)
 }
 
-pub spec fn Fence.admits(self, formula: Formula) -> Bool {
+pub spec fn Fence.admits(self, formula: Candidate) -> Bool {
   keeps_to(formula, @sample.raw, @side, @limit)
 }
 
@@ -46,7 +46,7 @@ fn Fence.can_limit(self, side: Side, weight: Integer) -> Bool {
 // fences. The same weighted sum of the two inequalities is the limit.
 pub fn implied_limit(a: Fence, b: Fence, raw: Integer, side: Side) -> Limit? {
   claim if result is some(limit) {
-    every formula: Formula {
+    every formula: Candidate {
       if a.admits(formula) and b.admits(formula) { keeps_to(formula, raw, side, limit) }
     }
   }
@@ -66,7 +66,7 @@ pub fn implied_limit(a: Fence, b: Fence, raw: Integer, side: Side) -> Limit? {
   is_open = (left.limit.is_open and not left_weight.is_zero())
     or (right.limit.is_open and not right_weight.is_zero())
   limit = Limit { value: Fraction { top, bottom }, is_open }
-  prove every formula: Formula {
+  prove every formula: Candidate {
     if left.admits(formula) and right.admits(formula) { keeps_to(formula, raw, side, limit) }
   } by {
     gaps_add_up(formula, left, right, raw, limit.value)
@@ -82,9 +82,9 @@ pub fn implied_limit(a: Fence, b: Fence, raw: Integer, side: Side) -> Limit? {
 pub fn slope_limit(left: Fence, right: Fence) -> Limit {
   require left.side != right.side, left.sample.raw.compare(right.sample.raw) < 0
 
-  claim every formula: Formula {
+  claim every formula: Candidate {
     if left.admits(formula) and right.admits(formula) {
-      result.admits(right.side, formula.multiply.value(), formula.divide.value())
+      result.admits(right.side, formula.multiply, formula.divide)
     }
   }
 
@@ -100,12 +100,12 @@ pub fn Fence.add_limit(self, slope: Fraction, scale: Positive) -> Limit {
   Limit { value: Fraction { top, bottom: value.bottom }, is_open: @limit.is_open }
 }
 
-spec fn gap(formula: Formula, raw: Integer, value: Fraction) -> Int {
-  value.gap_to(formula.top_at(raw), formula.divide.value())
+spec fn gap(formula: Candidate, raw: Integer, value: Fraction) -> Int {
+  value.gap_to(formula.top_at(raw), formula.divide)
 }
 
 // A formula's gap from the weighted sum of two fences is the weighted sum of its gaps from them.
-proof fn gaps_add_up(formula: Formula, left: Fence, right: Fence, raw: Integer, sum: Fraction) {
+proof fn gaps_add_up(formula: Candidate, left: Fence, right: Fence, raw: Integer, sum: Fraction) {
   spec left_weight = right.sample.raw.value() - raw.value()
   spec right_weight = raw.value() - left.sample.raw.value()
 

@@ -9,46 +9,54 @@ pub data Sample { line: Int, raw: Integer, reading: Integer }
 // Stands for (raw * multiply + add) / divide.
 pub data Formula { multiply: Integer, add: Integer, divide: Positive }
 
-pub spec fn Formula.top_at(self, raw: Integer) -> Int {
-  raw.value() * @multiply.value() + @add.value()
-}
+// A formula that the lost program may have had. Its numbers needn't even fit in memory, so a proof
+// can make one from others, to show that something fits.
+pub spec data Candidate { multiply: Int, add: Int, divide: Int } where divide > 0
+
+pub spec fn Candidate.top_at(self, raw: Integer) -> Int { raw.value() * @multiply + @add }
 
 // Whether a program with this formula and rounding style prints `reading` for `raw`.
-pub spec fn Formula.prints(self, style: Style, raw: Integer, reading: Integer) -> Bool {
-  style.rounds(@top_at(raw), @divide.value(), reading.value())
+pub spec fn Candidate.prints(self, style: Style, raw: Integer, reading: Integer) -> Bool {
+  style.rounds(@top_at(raw), @divide, reading.value())
 }
 
-pub spec fn Formula.fits(self, style: Style, samples: [Sample]) -> Bool {
+pub spec fn Candidate.fits(self, style: Style, samples: [Sample]) -> Bool {
   every sample in samples { @prints(style, sample.raw, sample.reading) }
 }
 
-// The same for a formula in the display's own units. `scale` is how many of the last digit make 1.
-pub spec fn Formula.scaled_fits(self, scale: Integer, style: Style, samples: [Sample]) -> Bool {
-  every sample in samples {
-    style.rounds(@top_at(sample.raw) * scale.value(), @divide.value(), sample.reading.value())
+// Whether multiply / divide is `scale` times `slope`.
+pub spec fn Candidate.has_slope(self, slope: Fraction, scale: Int) -> Bool {
+  @multiply * slope.bottom.value() == scale * slope.top.value() * @divide
+}
+
+pub spec fn Formula.candidate(self) -> Candidate {
+  Candidate { multiply: @multiply.value(), add: @add.value(), divide: @divide.value() }
+}
+
+// An offer is in the display's own units, and this counts in its last digit, as a sample does.
+// `scale` is how many of the last digit make 1.
+pub spec fn Formula.in_digits(self, scale: Integer) -> Candidate {
+  Candidate {
+    multiply: @multiply.value() * scale.value(),
+    add: @add.value() * scale.value(),
+    divide: @divide.value(),
   }
 }
 
-// Whether multiply / divide is `scale` times `slope`.
-pub spec fn Formula.has_slope(self, slope: Fraction, scale: Int) -> Bool {
-  @multiply.value() * slope.bottom.value() == scale * slope.top.value() * @divide.value()
-}
-
 pub fn Formula.times(self, factor: Integer) -> Formula {
-  claim result.divide == @divide
-  claim every raw: Integer { result.top_at(raw) == @top_at(raw) * factor.value() }
+  claim result.candidate() == @in_digits(factor)
 
   Formula { multiply: @multiply.mul(factor), add: @add.mul(factor), divide: @divide }
 }
 
 pub fn Formula.reading(self, style: Style, raw: Integer) -> Integer {
-  claim @prints(style, raw, result)
+  claim @candidate().prints(style, raw, result)
 
   style.round(Fraction { top: raw.mul(@multiply).add(@add), bottom: @divide })
 }
 
 pub fn Formula.reproduces(self, style: Style, samples: [Sample]) -> Bool {
-  claim if result { @fits(style, samples) }
+  claim if result { @candidate().fits(style, samples) }
 
   for sample in samples {
     if @reading(style, sample.raw) != sample.reading { return false }

@@ -1,5 +1,5 @@
 // Picks the simplest formula from a region.
-import ./formula { Formula, Sample }
+import ./formula { Candidate, Formula, Sample }
 import ./fraction { Fraction, Interval, Positive, product_sign }
 import ./region { Region }
 import ./stern_brocot { simplest }
@@ -10,7 +10,7 @@ pub data Offer { formula: Formula, slope: Fraction, slopes: Interval }
 // Whether every slope in the region is among `slopes`, and none has a smaller bottom than the
 // offer's.
 pub spec fn Offer.is_simplest(self, region: Region, scale: Positive) -> Bool {
-  @formula.has_slope(@slope, 1) and every other: Formula {
+  @formula.candidate().has_slope(@slope, 1) and every other: Candidate {
     every slope: Fraction {
       if region.admits(other) and other.has_slope(slope, scale.value()) {
         @slopes.holds(slope.top.value(), slope.bottom.value())
@@ -22,12 +22,12 @@ pub spec fn Offer.is_simplest(self, region: Region, scale: Positive) -> Bool {
 
 // The region has to be that of the samples. `scale` is how many of the last digit make 1.
 pub fn simplest_offer(region: Region, samples: [Sample], scale: Positive) -> Offer {
-  claim result.formula.scaled_fits(scale, region.style, samples)
+  claim result.formula.in_digits(scale).fits(region.style, samples)
   claim result.is_simplest(region, scale)
 
   in_digits = region.slopes()
   slopes = Interval { low: in_digits.low.divided_by(scale), high: in_digits.high.divided_by(scale) }
-  prove every other: Formula {
+  prove every other: Candidate {
     every slope: Fraction {
       if region.admits(other) and other.has_slope(slope, scale.value()) {
         slopes.holds(slope.top.value(), slope.bottom.value())
@@ -61,11 +61,11 @@ pub fn simplest_offer(region: Region, samples: [Sample], scale: Positive) -> Off
 proof fn scaling_keeps_order(
   end: Fraction,
   scaled: Fraction,
-  formula: Formula,
+  formula: Candidate,
   slope: Fraction,
   scale: Int,
 ) {
-  spec before = end.gap_to(formula.multiply.value(), formula.divide.value())
+  spec before = end.gap_to(formula.multiply, formula.divide)
   spec after = scaled.gap_to(slope.top.value(), slope.bottom.value())
 
   require scaled.top == end.top, scaled.bottom.value() == end.bottom.value() * scale
@@ -73,7 +73,7 @@ proof fn scaling_keeps_order(
 
   claim (before > 0) == (after > 0) and (before == 0) == (after == 0)
 
-  prove before * slope.bottom.value() == after * formula.divide.value()
+  prove before * slope.bottom.value() == after * formula.divide
   product_sign(before, slope.bottom.value())
-  product_sign(after, formula.divide.value())
+  product_sign(after, formula.divide)
 }

@@ -1,6 +1,6 @@
 // Tries each rounding style on the samples.
 import big { Integer }
-import ./formula { Formula, Sample }
+import ./formula { Candidate, Formula, Sample }
 import ./fraction { Positive }
 import ./offer { Offer, simplest_offer }
 import ./region { Region, intersect, is_conflict }
@@ -16,9 +16,9 @@ pub data Attempt { style: Style, outcome: Outcome }
 pub spec fn Attempt.is_right(self, samples: [Sample], scale: Positive) -> Bool {
   match @outcome {
     :fit(fit) => fit.region.style == @style
-      and fit.offer.formula.scaled_fits(scale, @style, samples)
+      and fit.offer.formula.in_digits(scale).fits(@style, samples)
       and fit.offer.is_simplest(fit.region, scale)
-      and every formula: Formula {
+      and every formula: Candidate {
         if formula.fits(@style, samples) { fit.region.admits(formula) }
       }
     :conflict(group) => group.size <= 3

@@ -2,7 +2,7 @@
 // polygon, which may be as thin as a segment or a point, and may leave out some of its edges.
 import big { Integer }
 import ./fence { Fence, implied_limit, keeps_to, slope_limit }
-import ./formula { Formula, Sample }
+import ./formula { Candidate, Sample }
 import ./fraction { Fraction, Interval, Limit, Positive, Side }
 import ./rounding { Style }
 
@@ -10,7 +10,7 @@ import ./rounding { Style }
 // the high ones. Neighbors meet at a corner, and the last is a neighbor of the first.
 pub type Region { pub readonly style: Style, fences: List<Fence> }
 
-pub spec fn Region.admits(self, formula: Formula) -> Bool {
+pub spec fn Region.admits(self, formula: Candidate) -> Bool {
   every fence in @fences { fence.admits(formula) }
 }
 
@@ -31,7 +31,7 @@ fn Region.fence(self, at: Int) -> read Fence { @fences[at.floor_mod(@fences.size
 // Returns the exact limit of the values that the region's formulas have at `raw`. It's reached at
 // the corner where a fence for `raw` would be inserted.
 pub fn Region.limit(self, raw: Integer, side: Side) -> Limit {
-  claim every formula: Formula {
+  claim every formula: Candidate {
     if @admits(formula) { keeps_to(formula, raw, side, result) }
   }
 
@@ -41,10 +41,8 @@ pub fn Region.limit(self, raw: Integer, side: Side) -> Limit {
 
 // Returns the region's slopes. The extremes are at the two corners where low fences meet high ones.
 pub fn Region.slopes(self) -> Interval {
-  claim every formula: Formula {
-    if @admits(formula) {
-      result.holds(formula.multiply.value(), formula.divide.value())
-    }
+  claim every formula: Candidate {
+    if @admits(formula) { result.holds(formula.multiply, formula.divide) }
   }
 
   first_high = @fences.partition_point(fence => fence.side is :low)
@@ -93,7 +91,7 @@ fn Region.cut(edit self, fence: Fence) {
 // If the fence would leave nothing, returns the two edges that it conflicts with.
 fn Region.opponents(self, fence: Fence) -> (Fence, Fence)? {
   claim if result is some((a, b)) {
-    @fences.has(a) and @fences.has(b) and every formula: Formula {
+    @fences.has(a) and @fences.has(b) and every formula: Candidate {
       not (a.admits(formula) and b.admits(formula) and fence.admits(formula))
     }
   }
@@ -106,8 +104,8 @@ fn Region.opponents(self, fence: Fence) -> (Fence, Fence)? {
   limit = implied_limit(a, b, raw, side) else panic("a region is bounded")
   left = limit.paired_with(side, fence.limit)
   if not left.is_empty() { return none }
-  prove every formula: Formula { not left.holds(formula.top_at(raw), formula.divide.value()) } by {
-    fraction.empty_holds_nothing(left, formula.top_at(raw), formula.divide.value())
+  prove every formula: Candidate { not left.holds(formula.top_at(raw), formula.divide) } by {
+    fraction.empty_holds_nothing(left, formula.top_at(raw), formula.divide)
   }
 
   (a, b)
@@ -120,12 +118,12 @@ pub type Intersection =
 
 // Whether no formula at all reproduces these samples in this style.
 pub spec fn is_conflict(style: Style, group: [Sample]) -> Bool {
-  every formula: Formula { not formula.fits(style, group) }
+  every formula: Candidate { not formula.fits(style, group) }
 }
 
 pub fn intersect(style: Style, samples: [Sample]) -> Intersection {
   claim if result is :region(region) {
-    region.style == style and every formula: Formula {
+    region.style == style and every formula: Candidate {
       if formula.fits(style, samples) { region.admits(formula) }
     }
   }
@@ -179,14 +177,14 @@ proof fn one_raw_has_one_reading(style: Style, a: Sample, b: Sample) {
   claim is_conflict(style, [a, b])
 
   a.reading.equals_by_value(b.reading)
-  prove every formula: Formula {
+  prove every formula: Candidate {
     if formula.prints(style, a.raw, a.reading) { not formula.prints(style, b.raw, b.reading) }
   }
 }
 
 proof fn fences_conflict(a: Fence, b: Fence, c: Fence) {
   require a.style == c.style, b.style == c.style
-  require every formula: Formula {
+  require every formula: Candidate {
     not (a.admits(formula) and b.admits(formula) and c.admits(formula))
   }
 
