@@ -28,8 +28,13 @@ pub spec fn Fence.admits(self, formula: Candidate) -> Bool {
   keeps_to(formula, @sample.raw, @side, @limit)
 }
 
+pub spec fn all_admit(fences: [Fence], formula: Candidate) -> Bool {
+  every fence in fences { fence.admits(formula) }
+}
+
 pub fn Fence.new(style: Style, sample: Sample, side: Side) -> Fence {
   claim result.style == style and result.sample == sample and result.side == side
+  claim result.limit == style.limit(sample.reading, side)
 
   Fence { style, sample, side, limit: style.limit(sample.reading, side) }
 }
@@ -45,6 +50,7 @@ fn Fence.can_limit(self, side: Side, weight: Integer) -> Bool {
 // A formula is a straight line, so its value at `raw` is a weighted sum of its values at the two
 // fences. The same weighted sum of the two inequalities is the limit.
 pub fn implied_limit(a: Fence, b: Fence, raw: Integer, side: Side) -> Limit? {
+  claim if a.sample.raw == b.sample.raw { result is none }
   claim if result is some(limit) {
     every formula: Candidate {
       if a.admits(formula) and b.admits(formula) { keeps_to(formula, raw, side, limit) }
@@ -91,6 +97,19 @@ pub fn slope_limit(left: Fence, right: Fence) -> Limit {
   top = right.limit.value.top.sub(left.limit.value.top)
   bottom = right.sample.raw.sub(left.sample.raw).mul_int(2)
   Limit { value: Fraction { top, bottom }, is_open: left.limit.is_open or right.limit.is_open }
+}
+
+// Whether a limit at this fence's raw value and side already shuts out all that the fence does.
+pub fn Fence.follows_from(self, limit: Limit) -> Bool {
+  claim every formula: Candidate {
+    if result and keeps_to(formula, @sample.raw, @side, limit) { @admits(formula) }
+  } by {
+    if result {
+      fraction.implied_admits_too(limit, @side, @limit, formula.top_at(@sample.raw), formula.divide)
+    }
+  }
+
+  limit.implies(@side, @limit)
 }
 
 // Returns this fence's limit on `add` in scale * (raw * slope.top + add) / slope.bottom.

@@ -86,6 +86,18 @@ pub proof fn empty_holds_nothing(interval: Interval, top: Int, bottom: Int) {
   gaps_are_ordered(interval.high.value, interval.low.value, top, bottom)
 }
 
+pub proof fn implied_admits_too(limit: Limit, side: Side, other: Limit, top: Int, bottom: Int) {
+  require limit.implies(side, other), bottom > 0
+
+  claim if limit.admits(side, top, bottom) { other.admits(side, top, bottom) }
+
+  if side is :low {
+    gaps_are_ordered(other.value, limit.value, top, bottom)
+  } else {
+    gaps_are_ordered(limit.value, other.value, top, bottom)
+  }
+}
+
 // If a <= b, then what's above b is above a, and what's below a is below b.
 pub proof fn gaps_are_ordered(a: Fraction, b: Fraction, top: Int, bottom: Int) {
   spec distance = a.gap_to(b.top.value(), b.bottom.value())

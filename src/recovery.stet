@@ -11,16 +11,14 @@ pub data Fit { region: Region, offer: Offer }
 pub type Outcome = fit(Fit) | conflict(List<Sample>)
 pub data Attempt { style: Style, outcome: Outcome }
 
-// Either the offer fits and the region has every formula that does, or some of the samples
+// Either the offer fits and the region has just the formulas that do, or some of the samples
 // conflict.
 pub spec fn Attempt.is_right(self, samples: [Sample], scale: Positive) -> Bool {
   match @outcome {
     :fit(fit) => fit.region.style == @style
       and fit.offer.formula.in_digits(scale).fits(@style, samples)
       and fit.offer.is_simplest(fit.region, scale)
-      and every formula: Candidate {
-        if formula.fits(@style, samples) { fit.region.admits(formula) }
-      }
+      and every formula: Candidate { fit.region.admits(formula) == formula.fits(@style, samples) }
     :conflict(group) => group.size <= 3
       and is_conflict(@style, group)
       and every sample in group { samples.has(sample) }

@@ -1,7 +1,7 @@
 // Intersects the samples' inequalities. The slopes and offsets that satisfy them all form a convex
 // polygon, which may be as thin as a segment or a point, and may leave out some of its edges.
 import big { Integer }
-import ./fence { Fence, implied_limit, keeps_to, slope_limit }
+import ./fence { Fence, all_admit, implied_limit, keeps_to, slope_limit }
 import ./formula { Candidate, Sample }
 import ./fraction { Fraction, Interval, Limit, Positive, Side }
 import ./rounding { Style }
@@ -10,9 +10,7 @@ import ./rounding { Style }
 // the high ones. Neighbors meet at a corner, and the last is a neighbor of the first.
 pub type Region { pub readonly style: Style, fences: List<Fence> }
 
-pub spec fn Region.admits(self, formula: Candidate) -> Bool {
-  every fence in @fences { fence.admits(formula) }
-}
+pub spec fn Region.admits(self, formula: Candidate) -> Bool { all_admit(@fences, formula) }
 
 spec fn Region.comes_from(self, style: Style, samples: [Sample]) -> Bool {
   @style == style and every fence in @fences { fence.style == style and samples.has(fence.sample) }
@@ -26,7 +24,13 @@ fn Region.position(self, raw: Integer, side: Side) -> Int {
 }
 
 // Returns the fence at a position that may have gone past either end.
-fn Region.fence(self, at: Int) -> read Fence { @fences[at.floor_mod(@fences.size)] }
+fn Region.fence(self, at: Int) -> read Fence {
+  claim if 0 <= at < @fences.size { result == @fences[at] }
+  claim if at == -1 { result == @fences[@fences.size - 1] }
+  claim if at == @fences.size { result == @fences[0] }
+
+  @fences[at.floor_mod(@fences.size)]
+}
 
 // Returns the exact limit of the values that the region's formulas have at `raw`. It's reached at
 // the corner where a fence for `raw` would be inserted.
@@ -70,9 +74,24 @@ pub fn Region.adds(self, slope: Fraction, scale: Positive) -> Interval {
 
 // Finds a fence that its two neighbors imply, and so is no longer an edge.
 fn Region.find_redundant(self) -> Int? {
+  claim if result is some(at) {
+    0 <= at < @fences.size
+      and every formula: Candidate { all_admit(@fences.without(at), formula) == @admits(formula) }
+  }
+
   for at, fence in @fences {
     limit = implied_limit(@fence(at - 1), @fence(at + 1), fence.sample.raw, fence.side)
-    if limit is some(implied) and implied.implies(fence.side, fence.limit) { return at }
+    if limit is some(implied) and fence.follows_from(implied) {
+      spec others = @fences.without(at)
+      prove @fences.size > 1
+      prove others[if at == 0 { others.size - 1 } else { at - 1 }] == @fence(at - 1)
+      prove others[if at == others.size { 0 } else { at }] == @fence(at + 1)
+      prove every formula: Candidate {
+        if all_admit(others, formula) { fence.admits(formula) }
+      }
+
+      return at
+    }
   }
 
   none
@@ -82,10 +101,21 @@ fn Region.find_redundant(self) -> Int? {
 fn Region.cut(edit self, fence: Fence) {
   claim @style == old @style
   claim every kept in @fences { kept == fence or (old @fences).has(kept) }
+  claim every formula: Candidate {
+    @admits(formula) == ((old self).admits(formula) and fence.admits(formula))
+  }
 
-  if @limit(fence.sample.raw, fence.side).implies(fence.side, fence.limit) { return }
+  if fence.follows_from(@limit(fence.sample.raw, fence.side)) { return }
   @fences.insert(@position(fence.sample.raw, fence.side), fence)
-  while @find_redundant() is some(at) { _ = @fences.remove(at) }
+  while @find_redundant() is some(at) {
+    invariant every formula: Candidate {
+      @admits(formula) == ((old self).admits(formula) and fence.admits(formula))
+    }
+
+    spec others = @fences.without(at)
+    _ = @fences.remove(at)
+    prove @fences == others
+  }
 }
 
 // If the fence would leave nothing, returns the two edges that it conflicts with.
@@ -111,6 +141,50 @@ fn Region.opponents(self, fence: Fence) -> (Fence, Fence)? {
   (a, b)
 }
 
+// Keeps just the formulas that reproduce the sample, or returns two samples that it conflicts with.
+fn Region.narrow(edit self, sample: Sample) -> (Sample, Sample)? {
+  proved require every fence in @fences { fence.style == @style }
+
+  claim @style == old @style
+  claim every kept in @fences {
+    (kept.style == @style and kept.sample == sample) or (old @fences).has(kept)
+  }
+
+  claim if result is some((a, b)) {
+    is_conflict(@style, [a, b, sample])
+      and @fences.any(fence => fence.sample == a)
+      and @fences.any(fence => fence.sample == b)
+  }
+
+  claim every formula: Candidate {
+    if result is none and @admits(formula) {
+      (old self).admits(formula) and formula.prints(@style, sample.raw, sample.reading)
+    }
+  } by {
+    rounding.limits_are_exact(@style, sample.reading, formula.top_at(sample.raw), formula.divide)
+  }
+
+  for at, side in Side.all {
+    invariant every formula: Candidate {
+      if @admits(formula) {
+        (old self).admits(formula) and every done in Side.all[..at] {
+          keeps_to(formula, sample.raw, done, @style.limit(sample.reading, done))
+        }
+      }
+    }
+
+    fence = Fence(@style, sample, side)
+    if @opponents(fence) is some((a, b)) {
+      proof fences_conflict(a, b, fence)
+      return (a.sample, b.sample)
+    }
+
+    @cut(fence)
+  }
+
+  none
+}
+
 pub type Intersection =
   | region(Region)
   | conflict(List<Sample>)
@@ -123,9 +197,8 @@ pub spec fn is_conflict(style: Style, group: [Sample]) -> Bool {
 
 pub fn intersect(style: Style, samples: [Sample]) -> Intersection {
   claim if result is :region(region) {
-    region.style == style and every formula: Candidate {
-      if formula.fits(style, samples) { region.admits(formula) }
-    }
+    region.style == style
+      and every formula: Candidate { region.admits(formula) == formula.fits(style, samples) }
   }
 
   claim if result is :conflict(group) {
@@ -140,18 +213,13 @@ pub fn intersect(style: Style, samples: [Sample]) -> Intersection {
   }
 
   var region = parallelogram(style, first, other)
-  for sample in samples {
+  for at, sample in samples {
     invariant region.comes_from(style, samples)
-
-    for side in Side.all {
-      fence = Fence(style, sample, side)
-      if region.opponents(fence) is some((a, b)) {
-        proof fences_conflict(a, b, fence)
-        return :conflict([a.sample, b.sample, sample])
-      }
-
-      region.cut(fence)
+    invariant every formula: Candidate {
+      if region.admits(formula) { formula.fits(style, samples[..at]) }
     }
+
+    if region.narrow(sample) is some((a, b)) { return :conflict([a, b, sample]) }
   }
 
   :region(region)
