@@ -28,6 +28,12 @@ pub spec fn Fence.admits(self, formula: Candidate) -> Bool {
   keeps_to(formula, @sample.raw, @side, @limit)
 }
 
+// Positive if the formula is on the allowed side of the fence, and 0 if it's exactly on the fence.
+pub spec fn Fence.margin(self, formula: Candidate) -> Int {
+  above = gap(formula, @sample.raw, @limit.value)
+  if @side is :low { above } else { -above }
+}
+
 pub spec fn all_admit(fences: [Fence], formula: Candidate) -> Bool {
   every fence in fences { fence.admits(formula) }
 }
@@ -119,7 +125,7 @@ pub fn Fence.add_limit(self, slope: Fraction, scale: Positive) -> Limit {
   Limit { value: Fraction { top, bottom: value.bottom }, is_open: @limit.is_open }
 }
 
-spec fn gap(formula: Candidate, raw: Integer, value: Fraction) -> Int {
+pub spec fn gap(formula: Candidate, raw: Integer, value: Fraction) -> Int {
   value.gap_to(formula.top_at(raw), formula.divide)
 }
 

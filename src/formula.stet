@@ -49,10 +49,14 @@ pub fn Formula.times(self, factor: Integer) -> Formula {
   Formula { multiply: @multiply.mul(factor), add: @add.mul(factor), divide: @divide }
 }
 
+pub fn Formula.value_at(self, raw: Integer) -> Fraction {
+  Fraction { top: raw.mul(@multiply).add(@add), bottom: @divide }
+}
+
 pub fn Formula.reading(self, style: Style, raw: Integer) -> Integer {
   claim @candidate().prints(style, raw, result)
 
-  style.round(Fraction { top: raw.mul(@multiply).add(@add), bottom: @divide })
+  style.round(@value_at(raw))
 }
 
 pub fn Formula.reproduces(self, style: Style, samples: [Sample]) -> Bool {

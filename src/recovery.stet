@@ -16,6 +16,7 @@ pub data Attempt { style: Style, outcome: Outcome }
 pub spec fn Attempt.is_right(self, samples: [Sample], scale: Positive) -> Bool {
   match @outcome {
     :fit(fit) => fit.region.style == @style
+      and fit.region.is_tight()
       and fit.offer.formula.in_digits(scale).fits(@style, samples)
       and fit.offer.is_simplest(fit.region, scale)
       and every formula: Candidate { fit.region.admits(formula) == formula.fits(@style, samples) }

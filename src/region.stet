@@ -1,6 +1,7 @@
 // Intersects the samples' inequalities. The slopes and offsets that satisfy them all form a convex
 // polygon, which may be as thin as a segment or a point, and may leave out some of its edges.
 import big { Integer }
+import ./corner { forms_polygon, is_polygon }
 import ./fence { Fence, all_admit, implied_limit, keeps_to, slope_limit }
 import ./formula { Candidate, Sample }
 import ./fraction { Fraction, Interval, Limit, Positive, Side }
@@ -11,6 +12,9 @@ import ./rounding { Style }
 pub type Region { pub readonly style: Style, fences: List<Fence> }
 
 pub spec fn Region.admits(self, formula: Candidate) -> Bool { all_admit(@fences, formula) }
+
+// Whether the region has a formula, and reaches each of its edges and corners.
+pub spec fn Region.is_tight(self) -> Bool { is_polygon(@fences) }
 
 spec fn Region.comes_from(self, style: Style, samples: [Sample]) -> Bool {
   @style == style and every fence in @fences { fence.style == style and samples.has(fence.sample) }
@@ -198,6 +202,7 @@ pub spec fn is_conflict(style: Style, group: [Sample]) -> Bool {
 pub fn intersect(style: Style, samples: [Sample]) -> Intersection {
   claim if result is :region(region) {
     region.style == style
+      and region.is_tight()
       and every formula: Candidate { region.admits(formula) == formula.fits(style, samples) }
   }
 
@@ -205,6 +210,16 @@ pub fn intersect(style: Style, samples: [Sample]) -> Intersection {
     group.size <= 3 and is_conflict(style, group) and every sample in group { samples.has(sample) }
   }
 
+  // So there's a conflict exactly when no formula fits.
+  claim if result is not :conflict(_) {
+    any formula: Candidate { formula.fits(style, samples) }
+  }
+
+  claim if result is :unbounded {
+    every sample in samples { sample.raw == samples[0].raw }
+  }
+
+  proof one_reading_fits(style, samples)
   first = samples.first() else return :unbounded
   other = samples.first_where(sample => sample.raw != first.raw) else {
     rival = samples.first_where(sample => sample.reading != first.reading) else return :unbounded
@@ -222,6 +237,7 @@ pub fn intersect(style: Style, samples: [Sample]) -> Intersection {
     if region.narrow(sample) is some((a, b)) { return :conflict([a, b, sample]) }
   }
 
+  if not forms_polygon(region.fences) { panic("a region's fences are its edges") }
   :region(region)
 }
 
@@ -236,6 +252,17 @@ fn parallelogram(style: Style, a: Sample, b: Sample) -> Region {
       Fence(style, left, :high),
       Fence(style, right, :high),
     ],
+  }
+}
+
+proof fn one_reading_fits(style: Style, samples: [Sample]) {
+  claim if every sample in samples { sample.reading == samples[0].reading } {
+    any formula: Candidate { formula.fits(style, samples) }
+  }
+
+  spec level = if samples.size == 0 { 0 } else { samples[0].reading.value() }
+  prove if every sample in samples { sample.reading == samples[0].reading } {
+    Candidate { multiply: 0, add: level, divide: 1 }.fits(style, samples)
   }
 }
 

@@ -1,0 +1,116 @@
+// Checks that a region reaches its own corners. The code that cuts a region is proved to keep just
+// the formulas that fit, but not to leave any, nor to drop every fence that's no longer an edge.
+import ./fence { Fence, all_admit }
+import ./formula { Candidate, Formula }
+
+// Whether the formula is in the region, or if `is_open`, at least on its border.
+pub spec fn reaches(fences: [Fence], formula: Candidate, is_open: Bool) -> Bool {
+  if is_open {
+    every fence in fences { fence.margin(formula) >= 0 }
+  } else {
+    all_admit(fences, formula)
+  }
+}
+
+// Whether the region reaches the point where the two fences cross.
+pub spec fn is_corner(fences: [Fence], a: Fence, b: Fence) -> Bool {
+  any formula: Candidate {
+    a.margin(formula) == 0
+      and b.margin(formula) == 0
+      and reaches(fences, formula, a.limit.is_open or b.limit.is_open)
+  }
+}
+
+pub spec fn is_edge(fences: [Fence], fence: Fence) -> Bool {
+  any formula: Candidate {
+    fence.margin(formula) == 0 and reaches(fences, formula, fence.limit.is_open)
+  }
+}
+
+pub spec fn has_room(fences: [Fence]) -> Bool {
+  any formula: Candidate { all_admit(fences, formula) }
+}
+
+// Whether the fences leave room for a formula, and each meets the one before it at a corner.
+pub spec fn is_polygon(fences: [Fence]) -> Bool {
+  has_room(fences) and every at, fence in fences {
+    is_edge(fences, fence)
+      and is_corner(fences, fences[if at == 0 { fences.size - 1 } else { at - 1 }], fence)
+  }
+}
+
+// The work doesn't grow with the samples, since a region has few fences.
+pub fn forms_polygon(fences: [Fence]) -> Bool {
+  claim if result { is_polygon(fences) }
+
+  var middle: Formula? = none
+  for at, fence in fences {
+    invariant every done in 0..at {
+      is_edge(fences, fences[done])
+        and is_corner(
+          fences,
+          fences[if done == 0 { fences.size - 1 } else { done - 1 }],
+          fences[done],
+        )
+    }
+
+    previous = fences[if at == 0 { fences.size - 1 } else { at - 1 }]
+    start = crossing(previous, fence) else return false
+    end = crossing(fence, fences[(at + 1) % fences.size]) else return false
+    along = mediant(start, end)
+    if not (is_reached(fences, start, previous.limit.is_open or fence.limit.is_open)
+        and is_reached(fences, along, fence.limit.is_open)) {
+      return false
+    }
+
+    prove fence.margin(along.candidate()) == 0
+    middle = if middle is some(earlier) { mediant(earlier, start) } else { start }
+  }
+
+  middle is some(inside) and is_reached(fences, inside, false)
+}
+
+// Returns the formula that's exactly on both fences, or none if they have the same raw value.
+fn crossing(a: Fence, b: Fence) -> Formula? {
+  claim if result is some(formula) {
+    a.margin(formula.candidate()) == 0 and b.margin(formula.candidate()) == 0
+  }
+
+  order = a.sample.raw.compare(b.sample.raw)
+  if order == 0 { return none }
+  left = if order < 0 { a } else { b }
+  right = if order < 0 { b } else { a }
+  Formula {
+    multiply: right.limit.value.top.sub(left.limit.value.top),
+    add: left.limit.value.top.mul(right.sample.raw).sub(right.limit.value.top.mul(left.sample.raw)),
+    divide: right.sample.raw.sub(left.sample.raw).mul_int(2),
+  }
+}
+
+// Returns a formula that's between the two, and is neither of them unless they're the same.
+fn mediant(a: Formula, b: Formula) -> Formula {
+  Formula {
+    multiply: a.multiply.add(b.multiply),
+    add: a.add.add(b.add),
+    divide: a.divide.add(b.divide),
+  }
+}
+
+fn is_reached(fences: [Fence], formula: Formula, is_open: Bool) -> Bool {
+  claim if result { reaches(fences, formula.candidate(), is_open) }
+
+  for fence in fences {
+    sign = margin_sign(fence, formula)
+    if sign < 0 or (sign == 0 and fence.limit.is_open and not is_open) { return false }
+  }
+
+  true
+}
+
+fn margin_sign(fence: Fence, formula: Formula) -> Int {
+  claim (result > 0) == (fence.margin(formula.candidate()) > 0)
+  claim (result < 0) == (fence.margin(formula.candidate()) < 0)
+
+  order = formula.value_at(fence.sample.raw).compare(fence.limit.value)
+  if fence.side is :low { order } else { -order }
+}
