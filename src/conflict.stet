@@ -1,14 +1,15 @@
 // Explains why nothing fits. Each style has its own conflict, and this finds one for them all.
-import ./formula { Sample }
+import ./formula { Candidate, Sample }
 import ./recovery { Recovery }
 import ./region { is_conflict }
-import ./spare { nothing_fits, without_spares }
+import ./spare { has_no_spare, nothing_fits, without_spares }
 
 // Returns samples that no formula reproduces in any style that was tried. None of them is spare.
 pub fn conflicting_group(recovery: Recovery) -> List<Sample> {
   require recovery.attempts.all(attempt => attempt.outcome is :conflict(_))
 
   claim every attempt in recovery.attempts { is_conflict(attempt.style, result) }
+  claim has_no_spare(recovery.styles(), result)
   claim every sample in result { recovery.samples.has(sample) }
   claim result.size <= 3 * recovery.attempts.size
 
@@ -25,6 +26,18 @@ pub fn conflicting_group(recovery: Recovery) -> List<Sample> {
 }
 
 // Whether the rest of the samples would fit without this one, which makes it a likely misprint.
+pub spec fn others_fit(recovery: Recovery, suspect: Sample) -> Bool {
+  any attempt in recovery.attempts {
+    any formula: Candidate {
+      every sample in recovery.samples {
+        sample == suspect or formula.prints(attempt.style, sample.raw, sample.reading)
+      }
+    }
+  }
+}
+
 pub fn is_suspect(recovery: Recovery, suspect: Sample) -> Bool {
+  claim result == others_fit(recovery, suspect)
+
   not nothing_fits(recovery.styles(), recovery.samples.filter(sample => sample != suspect))
 }

@@ -5,7 +5,7 @@ import ./fraction { Positive }
 import ./offer { Offer, simplest_offer }
 import ./region { Region, intersect, is_conflict }
 import ./rounding { Style }
-import ./spare { without_spares }
+import ./spare { has_no_spare, without_spares }
 
 pub data Fit { region: Region, offer: Offer }
 pub type Outcome = fit(Fit) | conflict(List<Sample>)
@@ -22,6 +22,7 @@ pub spec fn Attempt.is_right(self, samples: [Sample], scale: Positive) -> Bool {
       and every formula: Candidate { fit.region.admits(formula) == formula.fits(@style, samples) }
     :conflict(group) => group.size <= 3
       and is_conflict(@style, group)
+      and has_no_spare([@style], group)
       and every sample in group { samples.has(sample) }
   }
 }
@@ -39,6 +40,10 @@ pub type Recovery {
 pub data TooFewSamples {}
 
 pub fn recover(styles: [Style], samples: [Sample], places: Size) -> Recovery {
+  claim if fails {
+    every sample in samples { sample.raw == samples[0].raw }
+  }
+
   claim if succeeds { result.samples == samples and result.places == places }
   claim if succeeds { result.attempts.map(attempt => attempt.style) == styles }
 
@@ -49,6 +54,10 @@ pub fn recover(styles: [Style], samples: [Sample], places: Size) -> Recovery {
 }
 
 fn try_style(style: Style, samples: [Sample], scale: Positive) -> Attempt {
+  claim if fails {
+    every sample in samples { sample.raw == samples[0].raw }
+  }
+
   claim if succeeds { result.style == style and result.is_right(samples, scale) }
 
   outcome: Outcome = match intersect(style, samples) {
