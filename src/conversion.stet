@@ -3,7 +3,7 @@ import big { Integer }
 import ./formula { Candidate, Sample }
 import ./fraction { Side }
 import ./recovery { Recovery }
-import ./region { Region }
+import ./region { Region, gets_to_reading }
 import ./rounding { Style }
 
 // `reading` is the best formula's. The other two cover every formula that fits, in every style.
@@ -34,11 +34,20 @@ pub fn convert(recovery: Recovery, raw: Integer) -> Conversion {
     }
   }
 
+  // The lost program may have printed any of the three, so a value is uncertain only if two
+  // formulas that fit disagree on it.
+  claim is_possible(recovery, raw, result.reading)
+  claim is_possible(recovery, raw, result.lowest) and is_possible(recovery, raw, result.highest)
+  claim recovery.best() is some((style, best))
+    and best.in_digits(recovery.scale).prints(style, raw, result.reading)
+
   (style, formula) = recovery.best() else panic("something fits")
   reading = formula.times(recovery.scale).reading(style, raw)
   var conversion = Conversion { reading, lowest: reading, highest: reading }
   for at, attempt in recovery.attempts {
     invariant conversion.lowest.value() <= conversion.reading.value() <= conversion.highest.value()
+    invariant is_possible(recovery, raw, conversion.lowest)
+    invariant is_possible(recovery, raw, conversion.highest)
     invariant every done in recovery.attempts[..at] {
       covers(conversion, done.style, recovery.samples, raw)
     }
@@ -64,6 +73,15 @@ pub spec fn covers(conversion: Conversion, style: Style, samples: [Sample], raw:
   }
 }
 
+// Whether some formula that fits, in a style that was tried, prints this reading for `raw`.
+pub spec fn is_possible(recovery: Recovery, raw: Integer, reading: Integer) -> Bool {
+  any attempt in recovery.attempts {
+    any formula: Candidate {
+      formula.fits(attempt.style, recovery.samples) and formula.prints(attempt.style, raw, reading)
+    }
+  }
+}
+
 // Returns the lowest or the highest reading that any formula in the region prints for `raw`.
 fn extreme_reading(region: Region, raw: Integer, side: Side) -> Integer {
   claim every formula: Candidate {
@@ -74,16 +92,27 @@ fn extreme_reading(region: Region, raw: Integer, side: Side) -> Integer {
     }
   }
 
-  limit = region.limit(raw, side)
-  nearest = region.style.round(limit.value)
-  spec (exact, rounded) = (limit.value, nearest)
+  claim if region.is_tight() {
+    any formula: Candidate {
+      region.admits(formula) and formula.prints(region.style, raw, result)
+    }
+  }
 
-  // An open limit may be the very last value that rounds to `nearest`, which nothing then prints.
-  remainder = limit.paired_with(side, region.style.limit(nearest, side.opposite()))
-  extreme = if remainder.is_empty() {
-    nearest.add_int(if side is :low { 1 } else { -1 })
-  } else {
-    nearest
+  limit = region.limit(raw, side)
+  extreme = region.style.first_reading(limit, side)
+  prove every formula: Candidate {
+    if region.admits(formula) {
+      region.style.allows(extreme, side, formula.top_at(raw), formula.divide)
+    }
+  } by {
+    rounding.margins_add_up(
+      region.style,
+      extreme,
+      side,
+      limit.value,
+      formula.top_at(raw),
+      formula.divide,
+    )
   }
 
   prove every formula: Candidate {
@@ -93,20 +122,26 @@ fn extreme_reading(region: Region, raw: Integer, side: Side) -> Integer {
       }
     }
   } by {
-    spec top = formula.top_at(raw)
-    spec bottom = formula.divide
-    rounding.rounding_keeps_order(
+    rounding.limits_keep_order(
       region.style,
-      exact,
-      rounded.value(),
-      top,
-      bottom,
+      extreme,
+      side,
+      formula.top_at(raw),
+      formula.divide,
       reading.value(),
     )
-    rounding.limits_are_exact(region.style, rounded, top, bottom)
-    if remainder.is_empty() { fraction.empty_holds_nothing(remainder, top, bottom) }
   }
 
+  prove every formula: Candidate {
+    if region.admits(formula)
+        and region.style.allows(extreme, side.opposite(), formula.top_at(raw), formula.divide) {
+      formula.prints(region.style, raw, extreme)
+    }
+  } by {
+    rounding.limits_are_exact(region.style, extreme, formula.top_at(raw), formula.divide)
+  }
+
+  proof if region.is_tight() { gets_to_reading(region, raw, side, limit, extreme) }
   extreme
 }
 

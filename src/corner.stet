@@ -1,7 +1,8 @@
 // Checks that a region reaches its own corners. The code that cuts a region is proved to keep just
 // the formulas that fit, but not to leave any, nor to drop every fence that's no longer an edge.
-import ./fence { Fence, all_admit }
+import ./fence { Fence, all_admit, gap, gaps_mix }
 import ./formula { Candidate, Formula }
+import ./fraction { product_sign }
 
 // Whether the formula is in the region, or if `is_open`, at least on its border.
 pub spec fn reaches(fences: [Fence], formula: Candidate, is_open: Bool) -> Bool {
@@ -113,4 +114,23 @@ fn margin_sign(fence: Fence, formula: Formula) -> Int {
 
   order = formula.value_at(fence.sample.raw).compare(fence.limit.value)
   if fence.side is :low { order } else { -order }
+}
+
+// A region is convex, so any step from its border toward a formula inside it ends inside it.
+pub proof fn steps_inside(
+  fences: [Fence],
+  border: Candidate,
+  weight: Int,
+  inside: Candidate,
+  inside_weight: Int,
+) {
+  require reaches(fences, border, true), all_admit(fences, inside), weight >= 0, inside_weight > 0
+
+  claim all_admit(fences, border.mixed(weight, inside, inside_weight))
+
+  prove every edge in fences { edge.admits(border.mixed(weight, inside, inside_weight)) } by {
+    gaps_mix(border, weight, inside, inside_weight, edge.sample.raw, edge.limit.value)
+    product_sign(weight, gap(border, edge.sample.raw, edge.limit.value))
+    product_sign(inside_weight, gap(inside, edge.sample.raw, edge.limit.value))
+  }
 }

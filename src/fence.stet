@@ -40,7 +40,10 @@ pub spec fn all_admit(fences: [Fence], formula: Candidate) -> Bool {
 
 pub fn Fence.new(style: Style, sample: Sample, side: Side) -> Fence {
   claim result.style == style and result.sample == sample and result.side == side
-  claim result.limit == style.limit(sample.reading, side)
+  claim every formula: Candidate {
+    result.admits(formula)
+      == style.allows(sample.reading, side, formula.top_at(sample.raw), formula.divide)
+  }
 
   Fence { style, sample, side, limit: style.limit(sample.reading, side) }
 }
@@ -61,6 +64,19 @@ pub fn implied_limit(a: Fence, b: Fence, raw: Integer, side: Side) -> Limit? {
     every formula: Candidate {
       if a.admits(formula) and b.admits(formula) { keeps_to(formula, raw, side, limit) }
     }
+  }
+
+  // A formula that's exactly on the fences that count is exactly on the limit.
+  claim if result is some(limit) {
+    limit.is_open
+        == ((a.limit.is_open and raw.value() != b.sample.raw.value())
+          or (b.limit.is_open and raw.value() != a.sample.raw.value()))
+      and every formula: Candidate {
+        if (a.margin(formula) == 0 or raw.value() == b.sample.raw.value())
+            and (b.margin(formula) == 0 or raw.value() == a.sample.raw.value()) {
+          gap(formula, raw, limit.value) == 0
+        }
+      }
   }
 
   order = a.sample.raw.compare(b.sample.raw)
@@ -84,6 +100,15 @@ pub fn implied_limit(a: Fence, b: Fence, raw: Integer, side: Side) -> Limit? {
     gaps_add_up(formula, left, right, raw, limit.value)
     product_sign(left_weight.value(), gap(formula, left.sample.raw, left.limit.value))
     product_sign(right_weight.value(), gap(formula, right.sample.raw, right.limit.value))
+  }
+
+  prove every formula: Candidate {
+    if (left.margin(formula) == 0 or left_weight.value() == 0)
+        and (right.margin(formula) == 0 or right_weight.value() == 0) {
+      gap(formula, raw, limit.value) == 0
+    }
+  } by {
+    gaps_add_up(formula, left, right, raw, limit.value)
   }
 
   limit
@@ -141,4 +166,18 @@ proof fn gaps_add_up(formula: Candidate, left: Fence, right: Fence, raw: Integer
   claim gap(formula, raw, sum)
     == left_weight * gap(formula, left.sample.raw, left.limit.value)
       + right_weight * gap(formula, right.sample.raw, right.limit.value)
+}
+
+pub proof fn gaps_mix(
+  a: Candidate,
+  a_weight: Int,
+  b: Candidate,
+  b_weight: Int,
+  raw: Integer,
+  value: Fraction,
+) {
+  require a_weight >= 0, b_weight > 0
+
+  claim gap(a.mixed(a_weight, b, b_weight), raw, value)
+    == a_weight * gap(a, raw, value) + b_weight * gap(b, raw, value)
 }

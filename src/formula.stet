@@ -29,6 +29,17 @@ pub spec fn Candidate.has_slope(self, slope: Fraction, scale: Int) -> Bool {
   @multiply * slope.bottom.value() == scale * slope.top.value() * @divide
 }
 
+// A formula between this one and the other, or the other itself if `weight` is 0.
+pub spec fn Candidate.mixed(self, weight: Int, other: Candidate, other_weight: Int) -> Candidate {
+  require weight >= 0, other_weight > 0
+
+  Candidate {
+    multiply: weight * @multiply + other_weight * other.multiply,
+    add: weight * @add + other_weight * other.add,
+    divide: weight * @divide + other_weight * other.divide,
+  }
+}
+
 pub spec fn Formula.candidate(self) -> Candidate {
   Candidate { multiply: @multiply.value(), add: @add.value(), divide: @divide.value() }
 }

@@ -71,8 +71,23 @@ fn try_style(style: Style, samples: [Sample], scale: Positive) -> Attempt {
 
 pub fn Recovery.styles(self) -> List<Style> { @attempts.map(attempt => attempt.style) }
 
+pub spec fn Attempt.offers(self, style: Style, formula: Formula) -> Bool {
+  @style == style and @outcome is :fit(fit) and fit.offer.formula == formula
+}
+
 // Returns the offered formula with the smallest divisor, and of several the earliest style's.
 pub fn Recovery.best(self) -> (Style, Formula)? {
+  claim (result is none) == every attempt in @attempts { attempt.outcome is :conflict(_) }
+  claim if result is some((style, formula)) {
+    formula.in_digits(@scale).fits(style, @samples)
+      and (any attempt in @attempts { attempt.offers(style, formula) })
+      and every attempt in @attempts {
+        if attempt.outcome is :fit(fit) {
+          formula.divide.value() <= fit.offer.formula.divide.value()
+        }
+      }
+  }
+
   var best: (Style, Formula)? = none
   for attempt in @attempts {
     :fit(fit) = attempt.outcome else continue

@@ -1,8 +1,8 @@
 // Intersects the samples' inequalities. The slopes and offsets that satisfy them all form a convex
 // polygon, which may be as thin as a segment or a point, and may leave out some of its edges.
 import big { Integer }
-import ./corner { forms_polygon, is_polygon }
-import ./fence { Fence, all_admit, implied_limit, keeps_to, slope_limit }
+import ./corner { forms_polygon, is_corner, is_edge, is_polygon, reaches, steps_inside }
+import ./fence { Fence, all_admit, gap, implied_limit, keeps_to, slope_limit }
 import ./formula { Candidate, Sample }
 import ./fraction { Fraction, Interval, Limit, Positive, Side }
 import ./rounding { Style }
@@ -15,6 +15,14 @@ pub spec fn Region.admits(self, formula: Candidate) -> Bool { all_admit(@fences,
 
 // Whether the region has a formula, and reaches each of its edges and corners.
 pub spec fn Region.is_tight(self) -> Bool { is_polygon(@fences) }
+
+// Whether some of the region's formulas are on the limit at `raw`, or if it's open, come as near to
+// it as you like.
+pub spec fn Region.attains(self, raw: Integer, limit: Limit) -> Bool {
+  any formula: Candidate {
+    gap(formula, raw, limit.value) == 0 and reaches(@fences, formula, limit.is_open)
+  }
+}
 
 spec fn Region.comes_from(self, style: Style, samples: [Sample]) -> Bool {
   @style == style and every fence in @fences { fence.style == style and samples.has(fence.sample) }
@@ -43,8 +51,16 @@ pub fn Region.limit(self, raw: Integer, side: Side) -> Limit {
     if @admits(formula) { keeps_to(formula, raw, side, result) }
   }
 
+  claim if @is_tight() { @attains(raw, result) }
+
   at = @position(raw, side)
-  implied_limit(@fence(at - 1), @fence(at), raw, side) else panic("a region is bounded")
+  a = @fence(at - 1)
+  b = @fence(at)
+  prove if @is_tight() {
+    is_corner(@fences, a, b) and is_edge(@fences, a) and is_edge(@fences, b)
+  }
+
+  implied_limit(a, b, raw, side) else panic("a region is bounded")
 }
 
 // Returns the region's slopes. The extremes are at the two corners where low fences meet high ones.
@@ -172,7 +188,7 @@ fn Region.narrow(edit self, sample: Sample) -> (Sample, Sample)? {
     invariant every formula: Candidate {
       if @admits(formula) {
         (old self).admits(formula) and every done in Side.all[..at] {
-          keeps_to(formula, sample.raw, done, @style.limit(sample.reading, done))
+          @style.allows(sample.reading, done, formula.top_at(sample.raw), formula.divide)
         }
       }
     }
@@ -252,6 +268,55 @@ fn parallelogram(style: Style, a: Sample, b: Sample) -> Region {
       Fence(style, left, :high),
       Fence(style, right, :high),
     ],
+  }
+}
+
+// If a region attains a limit, one of its formulas gets as far as the reading that it starts with.
+pub proof fn gets_to_reading(
+  region: Region,
+  raw: Integer,
+  side: Side,
+  limit: Limit,
+  reading: Integer,
+) {
+  require region.is_tight(),
+    region.attains(raw, limit),
+    region.style.starts_with(limit, side, reading)
+
+  spec far = side.opposite()
+  spec is_got_to = any formula: Candidate {
+    region.admits(formula)
+      and region.style.allows(reading, far, formula.top_at(raw), formula.divide)
+  }
+
+  claim is_got_to
+
+  prove every border: Candidate {
+    every inside: Candidate {
+      if gap(border, raw, limit.value) == 0
+          and reaches(region.fences, border, limit.is_open)
+          and region.admits(inside) {
+        is_got_to
+      }
+    }
+  } by {
+    rounding.margins_add_up(
+      region.style,
+      reading,
+      far,
+      limit.value,
+      border.top_at(raw),
+      border.divide,
+    )
+    if limit.is_open and reaches(region.fences, border, true) and region.admits(inside) {
+      spec spare = region.style.margin(reading, far, border.top_at(raw), border.divide)
+      spec lack = -region.style.margin(reading, far, inside.top_at(raw), inside.divide)
+      spec weight = max(lack, 0) + 1
+      spec near = border.mixed(weight, inside, 1)
+      steps_inside(region.fences, border, weight, inside, 1)
+      prove region.style.margin(reading, far, near.top_at(raw), near.divide)
+        == weight * spare - lack
+    }
   }
 }
 

@@ -50,51 +50,105 @@ pub fn Style.limit(self, reading: Integer, side: Side) -> Limit {
   Limit { value: Fraction { top, bottom: Integer.from_int(2) }, is_open: reach.is_open }
 }
 
+// Positive if top / bottom is inside this end of the values that round to `reading`, and 0 at the
+// end.
+pub spec fn Style.margin(self, reading: Integer, side: Side, top: Int, bottom: Int) -> Int {
+  above = 2 * top - 2 * reading.value() * bottom
+  (if side is :low { above } else { -above }) + @reach(reading, side).halves * bottom
+}
+
+pub spec fn Style.allows(self, reading: Integer, side: Side, top: Int, bottom: Int) -> Bool {
+  margin = @margin(reading, side, top, bottom)
+  margin > 0 or (margin == 0 and not @reach(reading, side).is_open)
+}
+
+// Whether the limit's own value rounds to `reading`, or if it's open, the values just inside it do.
+pub spec fn Style.starts_with(self, limit: Limit, side: Side, reading: Integer) -> Bool {
+  (top, bottom) = (limit.value.top.value(), limit.value.bottom.value())
+  if limit.is_open {
+    @margin(reading, side, top, bottom) >= 0 and @margin(reading, side.opposite(), top, bottom) > 0
+  } else {
+    @allows(reading, :low, top, bottom) and @allows(reading, :high, top, bottom)
+  }
+}
+
+// Returns the lowest reading that a low limit leaves possible, or the highest for a high one.
+pub fn Style.first_reading(self, limit: Limit, side: Side) -> Integer {
+  claim @starts_with(limit, side, result)
+
+  nearest = @round(limit.value)
+  spec (top, bottom) = (limit.value.top.value(), limit.value.bottom.value())
+  proof limits_are_exact(self, nearest, top, bottom)
+
+  // An open limit may be the very last value that rounds to `nearest`, which nothing then prints.
+  is_last = limit.paired_with(side, @limit(nearest, side.opposite())).is_empty()
+  prove is_last == (limit.is_open and @margin(nearest, side.opposite(), top, bottom) == 0)
+  if not is_last { return nearest }
+  next = nearest.add_int(if side is :low { 1 } else { -1 })
+  proof next_reading_follows(self, nearest, next, side, top, bottom)
+  next
+}
+
 // A reading's two limits say exactly which values round to it.
 pub proof fn limits_are_exact(style: Style, reading: Integer, top: Int, bottom: Int) {
   require bottom > 0
 
   claim style.rounds(top, bottom, reading.value())
-    == (style.limit(reading, :low).admits(:low, top, bottom)
-      and style.limit(reading, :high).admits(:high, top, bottom))
+      == (style.allows(reading, :low, top, bottom)
+        and style.allows(reading, :high, top, bottom)) by {
+    cases style
+  }
 }
 
-// A larger value never rounds to a smaller reading.
-pub proof fn rounding_keeps_order(
+// What's within a reading's low limit doesn't round to less, and likewise for its high limit.
+pub proof fn limits_keep_order(
   style: Style,
-  value: Fraction,
-  rounded: Int,
+  reading: Integer,
+  side: Side,
   top: Int,
   bottom: Int,
-  reading: Int,
+  rounded: Int,
 ) {
-  require bottom > 0, style.rounds(top, bottom, reading)
-  require style.rounds(value.top.value(), value.bottom.value(), rounded)
+  require bottom > 0, style.rounds(top, bottom, rounded)
 
-  claim if value.gap_to(top, bottom) >= 0 { reading >= rounded }
-  claim if value.gap_to(top, bottom) <= 0 { reading <= rounded }
-
-  if value.gap_to(top, bottom) >= 0 {
-    rounds_no_lower(style, value.top.value(), value.bottom.value(), rounded, top, bottom, reading)
-  }
-
-  if value.gap_to(top, bottom) <= 0 {
-    rounds_no_lower(style, top, bottom, reading, value.top.value(), value.bottom.value(), rounded)
+  claim if style.allows(reading, side, top, bottom) {
+    if side is :low { rounded >= reading.value() } else { rounded <= reading.value() }
   }
 }
 
-// If a / b <= c / d, and they round to r and s, then r <= s.
-proof fn rounds_no_lower(style: Style, a: Int, b: Int, r: Int, c: Int, d: Int, s: Int) {
-  require b > 0, d > 0, a * d <= c * b, style.rounds(a, b, r), style.rounds(c, d, s)
+// A value's margin is the limit's own, plus how far the value is from the limit.
+pub proof fn margins_add_up(
+  style: Style,
+  reading: Integer,
+  side: Side,
+  from: Fraction,
+  top: Int,
+  bottom: Int,
+) {
+  require bottom > 0
 
-  claim r <= s
+  spec margin = style.margin(reading, side, top, bottom)
+  spec own = style.margin(reading, side, from.top.value(), from.bottom.value())
+  spec distance = if side is :low { from.gap_to(top, bottom) } else { -from.gap_to(top, bottom) }
 
-  passes_same_half(a, b, c, d, 2 * r - 1)
+  claim if own >= 0 and distance >= 0 { margin >= 0 and (margin > 0) == (own > 0 or distance > 0) }
+
+  prove margin * from.bottom.value() == own * bottom + 2 * distance
+  product_sign(margin, from.bottom.value())
+  product_sign(own, bottom)
 }
 
-proof fn passes_same_half(a: Int, b: Int, c: Int, d: Int, halves: Int) {
-  require b > 0, d > 0, a * d <= c * b
+proof fn next_reading_follows(
+  style: Style,
+  reading: Integer,
+  next: Integer,
+  side: Side,
+  top: Int,
+  bottom: Int,
+) {
+  require bottom > 0, next.value() == reading.value() + if side is :low { 1 } else { -1 }
+  require style.margin(reading, side.opposite(), top, bottom) == 0
 
-  claim if 2 * a >= halves * b { 2 * c >= halves * d }
-  claim if 2 * a > halves * b { 2 * c > halves * d }
+  claim style.margin(next, side, top, bottom) == 0
+  claim style.margin(next, side.opposite(), top, bottom) > 0
 }
