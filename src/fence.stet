@@ -125,6 +125,13 @@ pub fn slope_limit(left: Fence, right: Fence) -> Limit {
     }
   }
 
+  claim result.is_open == (left.limit.is_open or right.limit.is_open)
+  claim every formula: Candidate {
+    if left.margin(formula) == 0 and right.margin(formula) == 0 {
+      result.value.gap_to(formula.multiply, formula.divide) == 0
+    }
+  }
+
   top = right.limit.value.top.sub(left.limit.value.top)
   bottom = right.sample.raw.sub(left.sample.raw).mul_int(2)
   Limit { value: Fraction { top, bottom }, is_open: left.limit.is_open or right.limit.is_open }

@@ -1,7 +1,7 @@
 // Picks the simplest formula from a region.
 import ./formula { Candidate, Formula, Sample }
 import ./fraction { Fraction, Interval, Positive, product_sign }
-import ./region { Region }
+import ./region { Region, has_slope_within }
 import ./stern_brocot { simplest }
 
 // These are in the display's own units, while a sample and a region count in its last digit.
@@ -20,10 +20,20 @@ pub spec fn Offer.is_simplest(self, region: Region, scale: Positive) -> Bool {
   }
 }
 
+// Whether each of `slopes` is that of a formula in the region.
+pub spec fn has_all_slopes(region: Region, slopes: Interval, scale: Positive) -> Bool {
+  every slope: Fraction {
+    if slopes.holds(slope.top.value(), slope.bottom.value()) {
+      region.has_slope(scale.value() * slope.top.value(), slope.bottom.value())
+    }
+  }
+}
+
 // The region has to be that of the samples. `scale` is how many of the last digit make 1.
 pub fn simplest_offer(region: Region, samples: [Sample], scale: Positive) -> Offer {
   claim result.formula.in_digits(scale).fits(region.style, samples)
   claim result.is_simplest(region, scale)
+  claim if region.is_tight() { has_all_slopes(region, result.slopes, scale) }
 
   in_digits = region.slopes()
   slopes = Interval { low: in_digits.low.divided_by(scale), high: in_digits.high.divided_by(scale) }
@@ -37,6 +47,16 @@ pub fn simplest_offer(region: Region, samples: [Sample], scale: Positive) -> Off
     if other.has_slope(slope, scale.value()) {
       scaling_keeps_order(in_digits.low.value, slopes.low.value, other, slope, scale.value())
       scaling_keeps_order(in_digits.high.value, slopes.high.value, other, slope, scale.value())
+    }
+  }
+
+  prove every slope: Fraction {
+    if region.is_tight() and slopes.holds(slope.top.value(), slope.bottom.value()) {
+      region.has_slope(scale.value() * slope.top.value(), slope.bottom.value())
+    }
+  } by {
+    if region.is_tight() and slopes.holds(slope.top.value(), slope.bottom.value()) {
+      has_slope_within(region, in_digits, scale.value() * slope.top.value(), slope.bottom.value())
     }
   }
 

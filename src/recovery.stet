@@ -2,7 +2,7 @@
 import big { Integer }
 import ./formula { Candidate, Formula, Sample }
 import ./fraction { Positive }
-import ./offer { Offer, simplest_offer }
+import ./offer { Offer, has_all_slopes, simplest_offer }
 import ./region { Region, intersect, is_conflict }
 import ./rounding { Style }
 import ./spare { has_no_spare, without_spares }
@@ -19,8 +19,10 @@ pub spec fn Attempt.is_right(self, samples: [Sample], scale: Positive) -> Bool {
       and fit.region.is_tight()
       and fit.offer.formula.in_digits(scale).fits(@style, samples)
       and fit.offer.is_simplest(fit.region, scale)
+      and has_all_slopes(fit.region, fit.offer.slopes, scale)
       and every formula: Candidate { fit.region.admits(formula) == formula.fits(@style, samples) }
     :conflict(group) => group.size <= 3
+      and is_conflict(@style, samples)
       and is_conflict(@style, group)
       and has_no_spare([@style], group)
       and every sample in group { samples.has(sample) }

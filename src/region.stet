@@ -4,7 +4,7 @@ import big { Integer }
 import ./corner { forms_polygon, is_corner, is_edge, is_polygon, reaches, steps_inside }
 import ./fence { Fence, all_admit, gap, implied_limit, keeps_to, slope_limit }
 import ./formula { Candidate, Sample }
-import ./fraction { Fraction, Interval, Limit, Positive, Side }
+import ./fraction { Fraction, Interval, Limit, Positive, Side, product_sign }
 import ./rounding { Style }
 
 // `fences` are the polygon's edges, in order around it: the low ones by their raw values, and then
@@ -21,6 +21,19 @@ pub spec fn Region.is_tight(self) -> Bool { is_polygon(@fences) }
 pub spec fn Region.attains(self, raw: Integer, limit: Limit) -> Bool {
   any formula: Candidate {
     gap(formula, raw, limit.value) == 0 and reaches(@fences, formula, limit.is_open)
+  }
+}
+
+pub spec fn Region.attains_slope(self, limit: Limit) -> Bool {
+  any formula: Candidate {
+    limit.value.gap_to(formula.multiply, formula.divide) == 0
+      and reaches(@fences, formula, limit.is_open)
+  }
+}
+
+pub spec fn Region.has_slope(self, top: Int, bottom: Int) -> Bool {
+  any formula: Candidate {
+    @admits(formula) and formula.multiply * bottom == top * formula.divide
   }
 }
 
@@ -69,10 +82,16 @@ pub fn Region.slopes(self) -> Interval {
     if @admits(formula) { result.holds(formula.multiply, formula.divide) }
   }
 
+  claim if @is_tight() { @attains_slope(result.low) and @attains_slope(result.high) }
+
   first_high = @fences.partition_point(fence => fence.side is :low)
   shallowest = (@fences[first_high], @fences[first_high - 1])
   steepest = (@fences[0], @fences[@fences.size - 1])
   if steepest.1.side is not :high { panic("the high fences come last") }
+  prove if @is_tight() {
+    is_corner(@fences, shallowest.1, shallowest.0) and is_corner(@fences, steepest.1, steepest.0)
+  }
+
   Interval {
     low: slope_limit(shallowest.0, shallowest.1),
     high: slope_limit(steepest.0, steepest.1),
@@ -316,6 +335,64 @@ pub proof fn gets_to_reading(
       steps_inside(region.fences, border, weight, inside, 1)
       prove region.style.margin(reading, far, near.top_at(raw), near.divide)
         == weight * spare - lack
+    }
+  }
+}
+
+pub proof fn has_slope_within(region: Region, slopes: Interval, top: Int, bottom: Int) {
+  require region.is_tight(), region.attains_slope(slopes.low), region.attains_slope(slopes.high)
+  require bottom > 0, slopes.holds(top, bottom)
+
+  claim region.has_slope(top, bottom)
+
+  prove every inside: Candidate {
+    if region.admits(inside) { region.has_slope(top, bottom) }
+  } by {
+    if inside.multiply * bottom >= top * inside.divide {
+      has_slopes_between(region, slopes.low, :low, inside, top, bottom)
+    } else {
+      has_slopes_between(region, slopes.high, :high, inside, top, bottom)
+    }
+  }
+}
+
+// A slope that's within the limit is found on the way from the limit's corner to a formula inside.
+proof fn has_slopes_between(
+  region: Region,
+  limit: Limit,
+  side: Side,
+  inside: Candidate,
+  top: Int,
+  bottom: Int,
+) {
+  spec beyond = inside.multiply * bottom - top * inside.divide
+  spec inside_gap = if side is :low { beyond } else { -beyond }
+
+  require region.attains_slope(limit), region.admits(inside)
+  require bottom > 0, limit.admits(side, top, bottom), inside_gap >= 0
+
+  claim region.has_slope(top, bottom)
+
+  prove every border: Candidate {
+    if limit.value.gap_to(border.multiply, border.divide) == 0
+        and reaches(region.fences, border, limit.is_open) {
+      region.has_slope(top, bottom)
+    }
+  } by {
+    spec short = top * border.divide - border.multiply * bottom
+    spec border_gap = if side is :low { short } else { -short }
+    if limit.value.gap_to(border.multiply, border.divide) == 0
+        and reaches(region.fences, border, limit.is_open) {
+      prove short * limit.value.bottom.value() == limit.value.gap_to(top, bottom) * border.divide
+      product_sign(short, limit.value.bottom.value())
+      product_sign(limit.value.gap_to(top, bottom), border.divide)
+      if border_gap > 0 {
+        spec between = border.mixed(inside_gap, inside, border_gap)
+        steps_inside(region.fences, border, inside_gap, inside, border_gap)
+        prove between.multiply * bottom == top * between.divide
+      } else {
+        prove region.admits(border) and short == 0
+      }
     }
   }
 }
