@@ -18,10 +18,20 @@ pub fn Fraction.compare(self, other: Fraction) -> Int {
 }
 
 pub fn Fraction.reduced(self) -> Fraction {
+  claim @gap_to(result.top.value(), result.bottom.value()) == 0
+
   common = @top.magnitude.gcd(@bottom.magnitude).to_integer()
-  top = @top.div_rem_floor(common) else panic("the bottom isn't 0")
-  bottom = @bottom.div_rem_floor(common) else panic("the bottom isn't 0")
-  Fraction { top: top.quotient, bottom: bottom.quotient }
+  Fraction { top: exact_quotient(@top, common), bottom: exact_quotient(@bottom, common) }
+}
+
+fn exact_quotient(number: Integer, divisor: Integer) -> Integer {
+  claim result.value() * divisor.value() == number.value() and divisor.value() != 0
+
+  division = number.div_rem_floor(divisor) else panic("the divisor isn't 0")
+
+  // The library's gcd is tested, and not proved.
+  if not division.remainder.is_zero() { panic("a common divisor leaves nothing over") }
+  division.quotient
 }
 
 pub type Side = low | high

@@ -1,7 +1,7 @@
 // Words the results.
 import big { Integer }
 import unicode
-import ./conflict { conflicting_group, is_suspect }
+import ./conflict { conflicting_group, is_suspect, others_fit }
 import ./conversion { Conversion }
 import ./formula { Formula, Sample }
 import ./fraction { Fraction, Interval, Limit }
@@ -9,6 +9,15 @@ import ./reading { format_reading }
 import ./recovery { Recovery }
 
 fn formula_text(formula: Formula) -> Text {
+  spec add = formula.add.value()
+
+  claim result
+    == "(raw * "
+      + signed_decimal(formula.multiply.value())
+      + (if add < 0 { " - " + decimal(-add) } else { " + " + decimal(add) })
+      + ") / "
+      + decimal(formula.divide.value())
+
   sign = if formula.add.negative { "-" } else { "+" }
   "(raw * {formula.multiply} {sign} {formula.add.magnitude}) / {formula.divide}"
 }
@@ -51,14 +60,26 @@ pub fn formulas_text(recovery: Recovery) -> Text {
   "{count}, rounded to {precision}\n\n{unicode.format_table(rows, [])}"
 }
 
+const suspect_note = "  (all the others fit without this one)"
+
+fn sample_text(sample: Sample, places: Size) -> Text {
+  "\n  line {sample.line}: {sample.raw} {format_reading(sample.reading, places)}"
+}
+
+fn conflict_line(recovery: Recovery, sample: Sample) -> Text {
+  claim result
+    == sample_text(sample, recovery.places)
+      + if others_fit(recovery, sample) { suspect_note } else { "" }
+
+  text = sample_text(sample, recovery.places)
+  if is_suspect(recovery, sample) { text + suspect_note } else { text }
+}
+
 // Returns the message for when nothing fits, with a line for each sample that's in conflict.
 pub fn conflict_text(recovery: Recovery) -> Text {
   var text = "no formula fits, because these samples conflict:"
   for sample in conflicting_group(recovery).sorted_by(sample => sample.line) {
-    text.add(
-      "\n  line {sample.line}: {sample.raw} {format_reading(sample.reading, recovery.places)}"
-    )
-    if is_suspect(recovery, sample) { text.add("  (all the others fit without this one)") }
+    text.add(conflict_line(recovery, sample))
   }
 
   text
@@ -67,6 +88,18 @@ pub fn conflict_text(recovery: Recovery) -> Text {
 pub const conversions_header = "raw,reading,status,lowest,highest\n"
 
 pub fn conversion_row(raw: Integer, conversion: Conversion, places: Size) -> Text {
+  spec agrees = conversion.lowest.value() == conversion.highest.value()
+
+  claim result
+    == signed_decimal(raw.value())
+      + ","
+      + format_reading(conversion.reading, places)
+      + (if agrees { ",certain," } else { ",uncertain," })
+      + format_reading(conversion.lowest, places)
+      + ","
+      + format_reading(conversion.highest, places)
+      + "\n"
+
   status = if conversion.is_certain() { "certain" } else { "uncertain" }
   reading = format_reading(conversion.reading, places)
   lowest = format_reading(conversion.lowest, places)
