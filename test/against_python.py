@@ -1,5 +1,6 @@
 #!/usr/bin/env python3
 """Checks what the built program prints against Python's exact arithmetic, at small and large sizes."""
+import functools
 import math
 import os
 import random
@@ -28,6 +29,7 @@ def digits_of(formula, style, places, raw):
     return STYLES[style](Fraction((raw * multiply + add) * 10**places, divide))
 
 
+@functools.cache
 def bound(style, digits, step):
     """Returns one end of the values that round to `digits`, and whether it's left out."""
     end = Fraction(digits)
@@ -36,21 +38,60 @@ def bound(style, digits, step):
     return end, STYLES[style](end) != digits
 
 
-def fits(style, samples):
-    """Eliminates the offset from every pair of inequalities, and compares the slopes that are left."""
+def slope_limits(style, samples):
+    """Eliminates the offset from every pair of inequalities, and returns the limits on the slope.
+
+    Each is a value and a nudge, which is toward the inside if the value itself is left out.
+    """
     lows, highs = [], []
     for a, a_digits in samples:
         for b, b_digits in samples:
             low, is_low_open = bound(style, a_digits, -1)
             high, is_high_open = bound(style, b_digits, 1)
             is_open = is_low_open or is_high_open
-            if a == b and a_digits != b_digits:
-                return False
             if a < b:
                 highs.append(((high - low) / (b - a), -is_open))
             if a > b:
                 lows.append(((high - low) / (b - a), +is_open))
+    return lows, highs
+
+
+def fits(style, samples):
+    if len(dict(samples)) < len(set(samples)):
+        return False
+    lows, highs = slope_limits(style, samples)
     return not lows or max(lows) <= min(highs)
+
+
+def simplest(low, high):
+    """Finds the simplest fraction between two limits, by their continued fractions."""
+    if high < (0, 0):
+        return -simplest((-high[0], -high[1]), (-low[0], -low[1]))
+    whole = math.floor(low[0])
+    for nearest in (0, whole, whole + 1):
+        if low <= (nearest, 0) <= high:
+            return Fraction(nearest)
+    far = math.inf if low[0] == whole else 1 / (low[0] - whole)
+    return whole + 1 / simplest((1 / (high[0] - whole), -high[1]), (far, -low[1]))
+
+
+def expected_row(style, samples, places):
+    """Returns the formula and the range of slopes, as the table should show them."""
+    lows, highs = slope_limits(style, samples)
+    low, high = [(value / 10**places, nudge) for value, nudge in (max(lows), min(highs))]
+    slope = simplest(low, high)
+
+    def add_limits(step):
+        for raw, digits in samples:
+            end, is_open = bound(style, digits, step)
+            yield (end / 10**places - raw * slope) * slope.denominator, -step * is_open
+
+    add = simplest(max(add_limits(-1)), min(add_limits(1)))
+    multiply, divide = slope.numerator * add.denominator, slope.denominator * add.denominator
+    return [
+        f"(raw * {multiply} {'-' if add < 0 else '+'} {abs(add.numerator)}) / {divide}",
+        f"{low[0]} {'<' if low[1] else '<='} slope {'<' if high[1] else '<='} {high[0]}",
+    ]
 
 
 def run(*arguments):
@@ -85,7 +126,44 @@ def named_lines():
     return [int(line) for line in re.findall(r"^  line (\d+):", result.stderr, re.M)]
 
 
-def check_small_case(rng):
+def without(samples, line):
+    return samples[: line - 1] + samples[line:]
+
+
+def check_conflict(styles, samples, lines):
+    """The lines have to conflict in all of the styles, with none to spare."""
+    group = [samples[line - 1] for line in lines]
+    assert not any(fits(style, group) for style in styles), samples
+    for line in range(1, len(group) + 1):
+        assert any(fits(style, without(group, line)) for style in styles), samples
+
+
+def check_fit(samples, places):
+    """Checks each row of the table, and each line of the message if nothing fits."""
+    result = run("fit", "samples")
+    rows = [re.split("  +", row) for row in result.stdout.splitlines()[3:]]
+    assert [row[0] for row in rows] == list(STYLES), (samples, result.stderr)
+    for style, formula, detail in rows:
+        if fits(style, samples):
+            assert [formula, detail] == expected_row(style, samples, places), (samples, style)
+        else:
+            assert formula == "none", (samples, style)
+            check_conflict([style], samples, [int(line) for line in re.findall(r"\d+", detail)])
+
+    if any(fits(style, samples) for style in STYLES):
+        assert (result.returncode, result.stderr) == (0, ""), samples
+        return
+
+    lines = named_lines()
+    check_conflict(STYLES, samples, lines)
+    for line, text in zip(lines, result.stderr.splitlines()[1:]):
+        raw, digits = samples[line - 1]
+        is_suspect = any(fits(style, without(samples, line)) for style in STYLES)
+        note = "  (all the others fit without this one)" if is_suspect else ""
+        assert text == f"  line {line}: {raw} {show(digits, places)}{note}", samples
+
+
+def draw_scattered(rng):
     size = 10 ** rng.choice([1, 2, 4, 30])
     formula = (rng.randint(-size, size), rng.randint(-size, size), rng.randint(1, size))
     style, places = rng.choice(list(STYLES)), rng.randint(0, 3)
@@ -93,12 +171,25 @@ def check_small_case(rng):
     samples = [(raw, digits_of(formula, style, places, raw)) for raw in raws]
     if rng.random() < 0.4:
         samples[0] = (raws[0], samples[0][1] + rng.choice([-1, 1, 2, 90]))
-    write_samples(samples, places)
+    return samples, places, size
 
+
+def draw_crowded(rng):
+    """Repeated raw values and ties, which can leave a region that's only a segment or a point."""
+    formula = (rng.randint(-4, 4), rng.randint(-4, 4), rng.choice([1, 2, 2, 4]))
+    style = rng.choice(list(STYLES))
+    raws = rng.sample(range(-3, 4), 2) + rng.choices(range(-3, 4), k=rng.randint(0, 6))
+    slips = rng.choices([0, -1, 1], weights=[14, 1, 1], k=len(raws))
+    samples = [(raw, digits_of(formula, style, 0, raw) + slip) for raw, slip in zip(raws, slips)]
+    return samples, rng.randint(0, 1), 4
+
+
+def check_small_case(rng, draw):
+    samples, places, size = draw(rng)
+    write_samples(samples, places)
+    check_fit(samples, places)
     fitting = [style for style in STYLES if fits(style, samples)]
     if not fitting:
-        group = [samples[line - 1] for line in named_lines()]
-        assert not any(fits(style, group) for style in STYLES), samples
         return
 
     offered = offers()
@@ -107,7 +198,7 @@ def check_small_case(rng):
         assert all(digits_of(offer, style, places, raw) == digits for raw, digits in samples), samples
 
     best = min(offered, key=lambda style: offered[style][2])
-    queries = [raws[0], rng.randint(-size, size), rng.randint(-3 * size, 3 * size)]
+    queries = [samples[0][0], rng.randint(-size, size), rng.randint(-3 * size, 3 * size)]
     for raw, (reading, status, low, high) in zip(queries, conversions(queries)):
         assert reading == digits_of(offered[best], best, places, raw), (samples, raw)
         assert status == ("certain" if low == high else "uncertain"), (samples, raw)
@@ -144,6 +235,8 @@ if __name__ == "__main__":
         sys.set_int_max_str_digits(0)
     rng = random.Random(1)
     for _ in range(200):
-        check_small_case(rng)
+        check_small_case(rng, draw_scattered)
     check_large_case(rng)
+    for _ in range(200):
+        check_small_case(rng, draw_crowded)
     check_long_numbers()
