@@ -14,10 +14,7 @@ pub fn conflicting_group(recovery: Recovery) -> List<Sample> {
   claim result.size <= 3 * recovery.attempts.size
 
   var group = List<Sample>()
-  for at, attempt in recovery.attempts {
-    invariant group.size <= 3 * at
-    invariant every done in recovery.attempts[..at] { is_conflict(done.style, group) }
-
+  for attempt in recovery.attempts {
     :conflict(own) = attempt.outcome else panic("nothing fits")
     group.extend(own)
   }

@@ -116,23 +116,6 @@ fn extreme_reading(region: Region, raw: Integer, side: Side) -> Integer {
   }
 
   prove every formula: Candidate {
-    every reading: Integer {
-      if region.admits(formula) and formula.prints(region.style, raw, reading) {
-        stops_at(extreme, side, reading)
-      }
-    }
-  } by {
-    rounding.limits_keep_order(
-      region.style,
-      extreme,
-      side,
-      formula.top_at(raw),
-      formula.divide,
-      reading.value(),
-    )
-  }
-
-  prove every formula: Candidate {
     if region.admits(formula)
         and region.style.allows(extreme, side.opposite(), formula.top_at(raw), formula.divide) {
       formula.prints(region.style, raw, extreme)

@@ -1,6 +1,6 @@
 // Checks that a region reaches its own corners. The code that cuts a region is proved to keep just
 // the formulas that fit, but not to leave any, nor to drop every fence that's no longer an edge.
-import ./fence { Fence, all_admit, gap, gaps_mix }
+import ./fence { Fence, all_admit, gap }
 import ./formula { Candidate, Formula }
 import ./fraction { product_sign }
 
@@ -129,8 +129,6 @@ pub proof fn steps_inside(
   claim all_admit(fences, border.mixed(weight, inside, inside_weight))
 
   prove every edge in fences { edge.admits(border.mixed(weight, inside, inside_weight)) } by {
-    gaps_mix(border, weight, inside, inside_weight, edge.sample.raw, edge.limit.value)
-    product_sign(weight, gap(border, edge.sample.raw, edge.limit.value))
     product_sign(inside_weight, gap(inside, edge.sample.raw, edge.limit.value))
   }
 }

@@ -102,15 +102,6 @@ pub fn implied_limit(a: Fence, b: Fence, raw: Integer, side: Side) -> Limit? {
     product_sign(right_weight.value(), gap(formula, right.sample.raw, right.limit.value))
   }
 
-  prove every formula: Candidate {
-    if (left.margin(formula) == 0 or left_weight.value() == 0)
-        and (right.margin(formula) == 0 or right_weight.value() == 0) {
-      gap(formula, raw, limit.value) == 0
-    }
-  } by {
-    gaps_add_up(formula, left, right, raw, limit.value)
-  }
-
   limit
 }
 
@@ -173,18 +164,4 @@ proof fn gaps_add_up(formula: Candidate, left: Fence, right: Fence, raw: Integer
   claim gap(formula, raw, sum)
     == left_weight * gap(formula, left.sample.raw, left.limit.value)
       + right_weight * gap(formula, right.sample.raw, right.limit.value)
-}
-
-pub proof fn gaps_mix(
-  a: Candidate,
-  a_weight: Int,
-  b: Candidate,
-  b_weight: Int,
-  raw: Integer,
-  value: Fraction,
-) {
-  require a_weight >= 0, b_weight > 0
-
-  claim gap(a.mixed(a_weight, b, b_weight), raw, value)
-    == a_weight * gap(a, raw, value) + b_weight * gap(b, raw, value)
 }

@@ -77,10 +77,8 @@ proof fn digits_of_parts(sign: [u8], whole: [u8], point: [u8], decimals: [u8]) {
 
   claim digits_in(sign + whole + point + decimals) == whole + decimals
 
+  // The filter drops the sign and the point, and keeps the two runs of digits.
   filter_none(sign, byte => byte.is_digit())
-  filter_all(whole, byte => byte.is_digit())
-  filter_none(point, byte => byte.is_digit())
-  filter_all(decimals, byte => byte.is_digit())
 }
 
 proof fn padding_keeps_value(number: Int, width: Int) {

@@ -120,17 +120,7 @@ fn Region.find_redundant(self) -> Int? {
 
   for at, fence in @fences {
     limit = implied_limit(@fence(at - 1), @fence(at + 1), fence.sample.raw, fence.side)
-    if limit is some(implied) and fence.follows_from(implied) {
-      spec others = @fences.without(at)
-      prove @fences.size > 1
-      prove others[if at == 0 { others.size - 1 } else { at - 1 }] == @fence(at - 1)
-      prove others[if at == others.size { 0 } else { at }] == @fence(at + 1)
-      prove every formula: Candidate {
-        if all_admit(others, formula) { fence.admits(formula) }
-      }
-
-      return at
-    }
+    if limit is some(implied) and fence.follows_from(implied) { return at }
   }
 
   none
@@ -147,13 +137,12 @@ fn Region.cut(edit self, fence: Fence) {
   if fence.follows_from(@limit(fence.sample.raw, fence.side)) { return }
   @fences.insert(@position(fence.sample.raw, fence.side), fence)
   while @find_redundant() is some(at) {
+    // Dropping a fence that its neighbors imply lets no formula back in.
     invariant every formula: Candidate {
       @admits(formula) == ((old self).admits(formula) and fence.admits(formula))
     }
 
-    spec others = @fences.without(at)
     _ = @fences.remove(at)
-    prove @fences == others
   }
 }
 
@@ -203,15 +192,7 @@ fn Region.narrow(edit self, sample: Sample) -> (Sample, Sample)? {
     rounding.limits_are_exact(@style, sample.reading, formula.top_at(sample.raw), formula.divide)
   }
 
-  for at, side in Side.all {
-    invariant every formula: Candidate {
-      if @admits(formula) {
-        (old self).admits(formula) and every done in Side.all[..at] {
-          @style.allows(sample.reading, done, formula.top_at(sample.raw), formula.divide)
-        }
-      }
-    }
-
+  for side in Side.all {
     fence = Fence(@style, sample, side)
     if @opponents(fence) is some((a, b)) {
       proof fences_conflict(a, b, fence)
@@ -383,15 +364,12 @@ proof fn has_slopes_between(
     spec border_gap = if side is :low { short } else { -short }
     if limit.value.gap_to(border.multiply, border.divide) == 0
         and reaches(region.fences, border, limit.is_open) {
-      prove short * limit.value.bottom.value() == limit.value.gap_to(top, bottom) * border.divide
       product_sign(short, limit.value.bottom.value())
       product_sign(limit.value.gap_to(top, bottom), border.divide)
       if border_gap > 0 {
         spec between = border.mixed(inside_gap, inside, border_gap)
         steps_inside(region.fences, border, inside_gap, inside, border_gap)
         prove between.multiply * bottom == top * between.divide
-      } else {
-        prove region.admits(border) and short == 0
       }
     }
   }

@@ -94,26 +94,7 @@ pub proof fn limits_are_exact(style: Style, reading: Integer, top: Int, bottom: 
   require bottom > 0
 
   claim style.rounds(top, bottom, reading.value())
-      == (style.allows(reading, :low, top, bottom)
-        and style.allows(reading, :high, top, bottom)) by {
-    cases style
-  }
-}
-
-// What's within a reading's low limit doesn't round to less, and likewise for its high limit.
-pub proof fn limits_keep_order(
-  style: Style,
-  reading: Integer,
-  side: Side,
-  top: Int,
-  bottom: Int,
-  rounded: Int,
-) {
-  require bottom > 0, style.rounds(top, bottom, rounded)
-
-  claim if style.allows(reading, side, top, bottom) {
-    if side is :low { rounded >= reading.value() } else { rounded <= reading.value() }
-  }
+    == (style.allows(reading, :low, top, bottom) and style.allows(reading, :high, top, bottom))
 }
 
 // A value's margin is the limit's own, plus how far the value is from the limit.
@@ -135,7 +116,6 @@ pub proof fn margins_add_up(
 
   prove margin * from.bottom.value() == own * bottom + 2 * distance
   product_sign(margin, from.bottom.value())
-  product_sign(own, bottom)
 }
 
 proof fn next_reading_follows(

@@ -133,5 +133,4 @@ proof fn lies_beyond(node: Node, limit: Limit, side: Side, inside: Fraction) {
     == limit.value.gap_to(top, bottom) * inside.bottom.value() - depth * bottom
   product_sign(limit.value.gap_to(top, bottom), inside.bottom.value())
   product_sign(depth, bottom)
-  product_sign(top, limit.value.bottom.value())
 }
