@@ -14,14 +14,18 @@
 ## Rules that must always hold
 1. A formula that I'm offered reproduces every one of my samples, digit for digit.
 2. A value is marked certain only if every formula that fits my samples gives that reading. If it's
-   uncertain, every such formula gives a reading in the range that I'm shown.
-3. I'm told that samples conflict only if no formula fits them, and the group that's named is small.
-4. The slope that I'm offered is the simplest one that fits.
+   uncertain, every such formula gives a reading in the range that I'm shown, and the reading and
+   both ends of the range each come from one of them.
+3. I'm told that samples conflict only if no formula fits them, and the group that's named is small,
+   with no sample to spare. I'm told that all the others fit without a sample only if they do.
+4. The slope that I'm offered is the simplest one that fits, and the range has just those that fit.
 5. No line of my files is skipped or misread silently, and no number is too large to be exact.
 
 ## Other rules
 - Samples need at least two different raw values, or the file is refused. Two different readings of
   one raw value are a conflict, and a repeated sample is harmless.
+- "All the others fit without this one" leaves out one line, so a misprint that's on two lines
+  doesn't get that note.
 - Every well-formed sample is accepted. A malformed line stops the run, and is never left out.
 - A reading may be written as `.5`, `5.` or `+007`. Exponents, units, thousands separators and
   decimal commas aren't understood, and a line that has a comma is split there.

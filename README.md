@@ -53,18 +53,39 @@ The exit code is 0 if a formula fits, 1 if none does, 2 for input or options tha
 3 if the output couldn't be written. A million values take about 3 seconds, and a million samples 6.
 
 ## What's proved and what's tested
-Proved, for all samples and all formulas:
+The proofs cover all samples and all formulas, of any size. They're about runs that reach an answer.
+
+Proved:
 - Every formula that fits gives a reading from `lowest` to `highest`. If a value is certain, they
   all give exactly `reading`.
-- No formula fits a group that's said to conflict in the styles tried. It's made of your samples, at
-  most three for each style.
-- Every slope that fits is in the range shown, and none has a smaller denominator than the offer's.
+- No formula fits a group that's said to conflict, in its row's style, or on standard error in any
+  style tried. It's made of your samples, at most three for each style.
+- Every slope that fits is in the range, and none has a smaller denominator than the offer's slope.
+- A line is passed over only if it's blank or a comment. Any other gives exactly the numbers that
+  are written on it, or is refused, and a well-formed line is never refused.
+- A reading is written with exactly its digits and places, and reads back the same. The text of a
+  formula has its three numbers, and a CSV row has the right numbers and status in its columns.
 
-Checked on every run: each offered formula is worked out for every sample, by a check that's proved
-right. If one digit differed, the program would stop and not offer it.
+Checked on every run, by checks that are proved right. If one failed, the program would stop rather
+than give that answer:
+- Each offered formula is worked out for every sample, and has to match digit for digit.
+- The inequalities have to leave room for a formula, and reach each corner that's been found.
+
+Proved to follow from those two checks:
+- `reading` comes from an offered formula with the smallest divisor, so from one that fits.
+- Some fitting formula gives `lowest`, and some gives `highest`. So a value is uncertain only if two
+  formulas that fit disagree on it.
+- Every slope in the range fits.
+- No conflict has a spare sample, in the table or on standard error: without any one of its samples,
+  a formula fits the rest of the group.
+- A sample in the message has the note "all the others fit without this one" exactly when they do,
+  in some style that was tried.
 
 Only tested, mostly against two slow models, one of them in Python:
-- That it always reaches an answer, with no crash and no endless loop.
-- That ranges are no wider than they have to be, so a value is never needlessly uncertain.
-- That a conflict has no spare sample (there are usually three), and the note on a likely misprint.
-- Reading the files and options, choosing the smallest divisor, and printing the results.
+- That it always reaches an answer, with no failed check, no crash and no endless loop.
+- Reading the options, splitting a file into numbered lines, and passing on each line and each value
+  in order. The proofs begin with one line's bytes.
+- That each style's name goes with the right way of rounding.
+- That the number to add is the simplest, and how ties between slopes or divisors are settled.
+- Writing the ranges of slopes, the line numbers and the samples in a conflict, putting the table
+  and the messages together, and the exit codes.
