@@ -33,6 +33,10 @@ expect_text err 'no such file or folder'
 expect_exit 2 sh -c '"$PROGRAM" convert samples - < .'
 test ! -s out
 
+# Nor is a pipe that the samples have used up.
+expect_exit 2 sh -c 'cat samples | "$PROGRAM" convert /dev/stdin -'
+test ! -s out
+
 if [ -w /dev/full ]; then
   expect_exit 3 sh -c '"$PROGRAM" fit samples > /dev/full'
   expect_exit 3 sh -c 'echo 1 | "$PROGRAM" convert samples - > /dev/full'
