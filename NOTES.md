@@ -33,5 +33,7 @@
   Of several whole numbers, the nearest to zero is chosen. The number to add is then the simplest
   that fits, and if it's a fraction, all three numbers are multiplied by its denominator.
 - If several offers share the smallest divisor, `convert` uses the first in the table's order.
+- `convert` refuses one file or pipe as both SAMPLES and VALUES, under any two of its names. A file
+  of values may be empty, and then gives just the header.
 - `convert` keeps the values' order and repeats. It prints nothing if a line is malformed or no
   formula fits, and uncertain values don't change its exit code.

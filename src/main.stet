@@ -78,9 +78,18 @@ fn run_fit(samples: cli.FileOrDash, styles: [Style]) {
   require_a_fit(recovery)
 }
 
+// Whether two names lead to one file or pipe, as - and /dev/stdin do.
+fn is_same_input(a: cli.FileOrDash, b: cli.FileOrDash) -> Bool {
+  if a.file() is none and b.file() is none { return true }
+  io.is_same_file(a.path() else "/dev/stdin", b.path() else "/dev/stdin") catch error {
+    fail Failure.bad_input("{error.unquoted()}")
+  }
+}
+
 fn run_convert(samples: cli.FileOrDash, values: cli.FileOrDash, styles: [Style]) {
-  if samples.file() is none and values.file() is none {
-    fail Failure.bad_input("only one of SAMPLES and VALUES can be standard input")
+  // The samples would use up a pipe, which would then pass for an empty file of values.
+  if is_same_input(samples, values) {
+    fail Failure.bad_input("SAMPLES and VALUES can't be the same file, or both be standard input")
   }
 
   recovery = recover_from(samples, styles)

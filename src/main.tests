@@ -123,7 +123,7 @@ test "convert prints nothing unless it can convert everything" with scenarios {
     expect run_command("convert oven -", input: "1\n2.5")
       == refusal("standard input: line 2: a raw value has to be a whole number, such as 512")
     expect run_command("convert - -", input: oven)
-      == refusal("only one of SAMPLES and VALUES can be standard input")
+      == refusal("SAMPLES and VALUES can't be the same file, or both be standard input")
 
     result = run_command("convert oven - -r toward-zero", input: "1")
     expect result.exit_code == 1
