@@ -1,0 +1,26 @@
+#!/usr/bin/env python3
+"""However its samples lie, a small file mustn't take longer than a million plain samples do."""
+import os
+import resource
+import subprocess
+
+
+def seconds_to_fit(samples, exit_code=0):
+    """Counts the processor's time, so that a busy machine doesn't matter."""
+    with open("samples", "w") as file:
+        file.writelines(f"{raw} {reading}\n" for raw, reading in samples)
+    before = resource.getrusage(resource.RUSAGE_CHILDREN).ru_utime
+    result = subprocess.run([os.environ["PROGRAM"], "fit", "samples"], capture_output=True)
+    assert result.returncode == exit_code, result.stderr
+    return resource.getrusage(resource.RUSAGE_CHILDREN).ru_utime - before
+
+
+def calibration_table(size):
+    """A 32-bit raw value for each reading, from a sensor that's bowed by less than one digit."""
+    return [(round(2**32 / size * (k + 1.6 * k / size * (1 - k / size))), k) for k in range(size)]
+
+
+if __name__ == "__main__":
+    limit = seconds_to_fit((raw, raw) for raw in range(1_000_000))
+    seconds = seconds_to_fit(calibration_table(50_000))
+    assert seconds < limit, (seconds, limit)
