@@ -111,14 +111,17 @@ pub fn Region.adds(self, slope: Fraction, scale: Positive) -> Interval {
   Interval { low, high }
 }
 
-// Finds a fence that its two neighbors imply, and so is no longer an edge.
-fn Region.find_redundant(self) -> Int? {
+// Finds a fence beside the newest that its two neighbors imply, and so is no longer an edge. Any
+// other fence still has the neighbors that it had.
+fn Region.find_redundant(self, newest: Int) -> Int? {
   claim if result is some(at) {
     0 <= at < @fences.size
       and every formula: Candidate { all_admit(@fences.without(at), formula) == @admits(formula) }
   }
 
-  for at, fence in @fences {
+  for step in [-1, 1] {
+    at = (newest + step).floor_mod(@fences.size)
+    fence = @fences[at]
     limit = implied_limit(@fence(at - 1), @fence(at + 1), fence.sample.raw, fence.side)
     if limit is some(implied) and fence.follows_from(implied) { return at }
   }
@@ -135,14 +138,16 @@ fn Region.cut(edit self, fence: Fence) {
   }
 
   if fence.follows_from(@limit(fence.sample.raw, fence.side)) { return }
-  @fences.insert(@position(fence.sample.raw, fence.side), fence)
-  while @find_redundant() is some(at) {
+  var newest = @position(fence.sample.raw, fence.side)
+  @fences.insert(newest, fence)
+  while @find_redundant(newest) is some(at) {
     // Dropping a fence that its neighbors imply lets no formula back in.
     invariant every formula: Candidate {
       @admits(formula) == ((old self).admits(formula) and fence.admits(formula))
     }
 
     _ = @fences.remove(at)
+    if at < newest { newest -= 1 }
   }
 }
 
