@@ -1,17 +1,9 @@
 // Checks that a region reaches its own corners. The code that cuts a region is proved to keep just
 // the formulas that fit, but not to leave any, nor to drop every fence that's no longer an edge.
-import ./fence { Fence, all_admit, gap }
+import ./chain { bends_one_way, is_convex, keeps_within }
+import ./fence { Fence, all_admit, gap, reaches }
 import ./formula { Candidate, Formula }
 import ./fraction { product_sign }
-
-// Whether the formula is in the region, or if `is_open`, at least on its border.
-pub spec fn reaches(fences: [Fence], formula: Candidate, is_open: Bool) -> Bool {
-  if is_open {
-    every fence in fences { fence.margin(formula) >= 0 }
-  } else {
-    all_admit(fences, formula)
-  }
-}
 
 // Whether the region reaches the point where the two fences cross.
 pub spec fn is_corner(fences: [Fence], a: Fence, b: Fence) -> Bool {
@@ -40,9 +32,14 @@ pub spec fn is_polygon(fences: [Fence]) -> Bool {
   }
 }
 
-// The work doesn't grow with the samples, since a region has few fences.
+// Every sample can be an edge, so no corner is compared with all of the fences.
 pub fn forms_polygon(fences: [Fence]) -> Bool {
   claim if result { is_polygon(fences) }
+
+  first_high = fences.partition_point(fence => fence.side is :low)
+  if not (bends_one_way(fences[..first_high]) and bends_one_way(fences[first_high..])) {
+    return false
+  }
 
   var middle: Formula? = none
   for at, fence in fences {
@@ -59,8 +56,8 @@ pub fn forms_polygon(fences: [Fence]) -> Bool {
     start = crossing(previous, fence) else return false
     end = crossing(fence, fences[(at + 1) % fences.size]) else return false
     along = mediant(start, end)
-    if not (is_reached(fences, start, previous.limit.is_open or fence.limit.is_open)
-        and is_reached(fences, along, fence.limit.is_open)) {
+    if not (is_reached(fences, first_high, start, previous.limit.is_open or fence.limit.is_open)
+        and is_reached(fences, first_high, along, fence.limit.is_open)) {
       return false
     }
 
@@ -68,7 +65,7 @@ pub fn forms_polygon(fences: [Fence]) -> Bool {
     middle = if middle is some(earlier) { mediant(earlier, start) } else { start }
   }
 
-  middle is some(inside) and is_reached(fences, inside, false)
+  middle is some(inside) and is_reached(fences, first_high, inside, false)
 }
 
 // Returns the formula that's exactly on both fences, or none if they have the same raw value.
@@ -97,23 +94,14 @@ fn mediant(a: Formula, b: Formula) -> Formula {
   }
 }
 
-fn is_reached(fences: [Fence], formula: Formula, is_open: Bool) -> Bool {
+fn is_reached(fences: [Fence], first_high: Int, formula: Formula, is_open: Bool) -> Bool {
+  proved require 0 <= first_high <= fences.size
+  proved require is_convex(fences[..first_high]), is_convex(fences[first_high..])
+
   claim if result { reaches(fences, formula.candidate(), is_open) }
 
-  for fence in fences {
-    sign = margin_sign(fence, formula)
-    if sign < 0 or (sign == 0 and fence.limit.is_open and not is_open) { return false }
-  }
-
-  true
-}
-
-fn margin_sign(fence: Fence, formula: Formula) -> Int {
-  claim (result > 0) == (fence.margin(formula.candidate()) > 0)
-  claim (result < 0) == (fence.margin(formula.candidate()) < 0)
-
-  order = formula.value_at(fence.sample.raw).compare(fence.limit.value)
-  if fence.side is :low { order } else { -order }
+  keeps_within(fences[..first_high], formula, is_open)
+    and keeps_within(fences[first_high..], formula, is_open)
 }
 
 // A region is convex, so any step from its border toward a formula inside it ends inside it.

@@ -38,6 +38,15 @@ pub spec fn all_admit(fences: [Fence], formula: Candidate) -> Bool {
   every fence in fences { fence.admits(formula) }
 }
 
+// Whether the formula is in the region, or if `is_open`, at least on its border.
+pub spec fn reaches(fences: [Fence], formula: Candidate, is_open: Bool) -> Bool {
+  if is_open {
+    every fence in fences { fence.margin(formula) >= 0 }
+  } else {
+    all_admit(fences, formula)
+  }
+}
+
 pub fn Fence.new(style: Style, sample: Sample, side: Side) -> Fence {
   claim result.style == style and result.sample == sample and result.side == side
   claim every formula: Candidate {

@@ -1,8 +1,8 @@
 // Intersects the samples' inequalities. The slopes and offsets that satisfy them all form a convex
 // polygon, which may be as thin as a segment or a point, and may leave out some of its edges.
 import big { Integer }
-import ./corner { forms_polygon, is_corner, is_edge, is_polygon, reaches, steps_inside }
-import ./fence { Fence, all_admit, gap, implied_limit, keeps_to, slope_limit }
+import ./corner { forms_polygon, is_corner, is_edge, is_polygon, steps_inside }
+import ./fence { Fence, all_admit, gap, implied_limit, keeps_to, reaches, slope_limit }
 import ./formula { Candidate, Sample }
 import ./fraction { Fraction, Interval, Limit, Positive, Side, product_sign }
 import ./rounding { Style }

@@ -184,6 +184,15 @@ def draw_crowded(rng):
     return samples, rng.randint(0, 1), 4
 
 
+def draw_bowed(rng):
+    """Samples near a parabola, which give the region many edges, some of them in line."""
+    count, bow, slope = rng.randint(5, 14), rng.choice([-1, 1]), rng.choice([-1, 1, 2])
+    step, flatness, start = rng.randint(count, count**2), rng.randint(2, 6), rng.randint(-count, 1)
+    samples = [(k * step + bow * (k * k // flatness), slope * (start + k)) for k in range(count)]
+    rng.shuffle(samples)
+    return samples, rng.randint(0, 1), count * step
+
+
 def check_small_case(rng, draw):
     samples, places, size = draw(rng)
     write_samples(samples, places)
@@ -239,4 +248,6 @@ if __name__ == "__main__":
     check_large_case(rng)
     for _ in range(200):
         check_small_case(rng, draw_crowded)
+    for _ in range(60):
+        check_small_case(rng, draw_bowed)
     check_long_numbers()
