@@ -100,10 +100,7 @@ proof fn rises_leftward(chain: [Fence], formula: Candidate, half: Int) {
     every at in 0..half { chain[at].margin(formula) >= left }
   }
 
-  if half > 1 {
-    prove has_no_peak(chain[half - 2], chain[half - 1], chain[half], formula)
-    rises_leftward(chain, formula, half - 1)
-  }
+  if half > 1 { rises_leftward(chain, formula, half - 1) }
 }
 
 proof fn rises_rightward(chain: [Fence], formula: Candidate, half: Int) {
@@ -115,8 +112,5 @@ proof fn rises_rightward(chain: [Fence], formula: Candidate, half: Int) {
     every at in half..chain.size { chain[at].margin(formula) >= right }
   }
 
-  if half + 1 < chain.size {
-    prove has_no_peak(chain[half - 1], chain[half], chain[half + 1], formula)
-    rises_rightward(chain, formula, half + 1)
-  }
+  if half + 1 < chain.size { rises_rightward(chain, formula, half + 1) }
 }
