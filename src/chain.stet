@@ -1,6 +1,5 @@
 // A chain is a region's fences on one side, in order of their raw values. Along a convex chain, a
-// formula's margins fall and then rise, so a search by halves finds the fences that it's nearest
-// to.
+// formula's margins fall and then rise, so a search by halves finds any fence that it crosses.
 import big { Integer }
 import ./fence { Fence, reaches }
 import ./formula { Candidate, Formula }
@@ -45,7 +44,10 @@ fn sticks_out(a: Fence, b: Fence, c: Fence) -> Bool {
   rise_before = b.limit.value.top.sub(a.limit.value.top)
   rise_after = c.limit.value.top.sub(b.limit.value.top)
   bend = rise_before.mul(after).compare(rise_after.mul(before))
-  if (if b.side is :low { bend < 0 } else { bend > 0 }) { return false }
+  is_dented = if b.side is :low { bend < 0 } else { bend > 0 }
+  if is_dented { return false }
+
+  // A peak would need `up` and `down` to have a positive weighted sum, and the bend rules that out.
   prove every formula: Candidate { has_no_peak(a, b, c, formula) } by {
     spec up = b.margin(formula) - a.margin(formula)
     spec down = b.margin(formula) - c.margin(formula)
