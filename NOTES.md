@@ -2,7 +2,9 @@
 
 ## Open questions about the spec
 - **Which rounding styles?** The spec names none. There are five: half-away, half-even, toward-zero,
-  floor and ceiling. Rounding ties upward is floor with a larger offset, so it's covered too.
+  floor and ceiling. Rounding ties upward is floor with a larger offset, so it's covered too. Rounding
+  away from zero isn't, nor is floating-point error, and REVIEWS.md shows how each can make a
+  certain value wrong.
 - **What if readings have different numbers of decimal places?** "12.5" beside "12.47" may be a
   dropped zero, a coarser range or a slip in copying, and each means a different inequality. Such a
   file is refused, and the message names both lines.
@@ -10,6 +12,8 @@
   with numbers of any size, and not just the few that are offered.
 - **Does "-0.0" say that the value was below zero?** Programs differ, so it's read as 0.0, and zero
   is printed with no sign.
+- **Can a `#` be part of damaged data?** Any `#` starts a comment, so `12#4` is read as 12, and a
+  line of `#N/A` is passed over. REVIEWS.md has this and the review's other questions.
 
 ## Rules that must always hold
 1. A formula that I'm offered reproduces every one of my samples, digit for digit.

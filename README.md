@@ -26,7 +26,7 @@ half-away and half-even round to the nearest, and send a tie away from zero or t
 If you know the style, name it, as in `--rounding half-even`. That option can be repeated.
 
 ## Converting the rest
-Give one raw value on each line. Either file can be `-`, for standard input.
+Give one raw value on each line. One of the two files can be `-`, for standard input.
 
     $ printf '%s\n' 400 318 5000 | unscale convert oven.txt -
     raw,reading,status,lowest,highest
@@ -36,8 +36,9 @@ Give one raw value on each line. Either file can be `-`, for standard input.
 
 `reading` comes from the offered formula with the smallest divisor. `lowest` and `highest` cover
 every formula that fits, offered or not, in every style that was tried. `certain` means that they
-all agree. It takes for granted that the lost program had such a formula, and not a curve, a clamp,
-two roundings or floating-point error.
+all agree. It takes for granted that the lost program had such a formula. If it had a curve, a clamp,
+two roundings, another style of rounding or floating-point error, a few samples may still fit, and a
+certain value can then differ from what it printed.
 
 ## When nothing fits
 
@@ -53,13 +54,15 @@ The exit code is 0 if a formula fits, 1 if none does, 2 for input or options tha
 3 if the output couldn't be written. A million values take about 3 seconds, and a million samples 6.
 
 ## What's proved and what's tested
-The proofs cover all samples and all formulas, of any size. They're about runs that reach an answer.
+The proofs cover samples and formulas of any size, in runs that reach an answer. A formula "fits" if
+it gives every sample's reading when it's worked out exactly and rounded once, in a style that was
+tried. Nothing is proved about a lost program that worked another way.
 
 Proved:
 - Every formula that fits gives a reading from `lowest` to `highest`. If a value is certain, they
   all give exactly `reading`.
-- No formula fits a group that's said to conflict, in its row's style, or on standard error in any
-  style tried. It's made of your samples, at most three for each style.
+- No formula fits a group that's said to conflict. In the table, that's in the row's style, and on
+  standard error it's in any style tried. The group has only your samples, at most three per style.
 - Every slope that fits is in the range, and none has a smaller denominator than the offer's slope.
 - A line is passed over only if it's blank or a comment. Any other gives exactly the numbers that
   are written on it, or is refused, and a well-formed line is never refused.
@@ -69,7 +72,8 @@ Proved:
 Checked on every run, by checks that are proved right. If one failed, the program would stop rather
 than give that answer:
 - Each offered formula is worked out for every sample, and has to match digit for digit.
-- The inequalities have to leave room for a formula, and reach each corner that's been found.
+- Where the samples seem to fit, some formula really has to, and the limits that were found on the
+  slope and offset have to be as tight as the samples allow.
 
 Proved to follow from those two checks:
 - `reading` comes from an offered formula with the smallest divisor, so from one that fits.
@@ -82,9 +86,9 @@ Proved to follow from those two checks:
   in some style that was tried.
 
 Only tested, mostly against two slow models, one of them in Python:
-- That it always reaches an answer, with no failed check, no crash and no endless loop.
-- Reading the options, splitting a file into numbered lines, and passing on each line and each value
-  in order. The proofs begin with one line's bytes.
+- That it reaches an answer in good time, with no failed check, no crash and no endless loop.
+- Reading the options, refusing one input as both files, splitting a file into numbered lines, and
+  passing on each line and each value in order. The proofs begin with one line's bytes.
 - That each style's name goes with the right way of rounding.
 - That the number to add is the simplest, and how ties between slopes or divisors are settled.
 - Writing the ranges of slopes, the line numbers and the samples in a conflict, putting the table
