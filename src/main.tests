@@ -188,3 +188,29 @@ test "a reader that goes away ends the tool with 141" with scenarios {
     expect process.wait_for_exit(1m) == 141
   })
 }
+
+test "a damaged line isn't taken for a comment" with scenarios {
+  with_tool(() => {
+    values = run_command("convert oven -", input: each("400\n#N/A\n318\n", "400\n12#4\n318\n"))
+    expect values.exit_code == 2 and values.stdout == ""
+    expect values.stderr.contains("line 2: ") and values.stderr.contains("comment")
+
+    samples = run_command("fit -", input: "0 0\n10 5\n24 12#4\n")
+    expect samples.exit_code == 2 and samples.stdout == ""
+    expect samples.stderr.contains("line 3: ") and samples.stderr.contains("comment")
+  })
+}
+
+test "a # that stands alone starts a comment, which may hold any other" with scenarios {
+  stdout = """
+    raw,reading,status,lowest,highest
+    400,10.0,certain,10.0,10.0
+    318,-0.3,uncertain,-0.3,-0.2
+
+    """
+  with_tool(() => {
+    write_file("noted", "# oven #2\n#\n# 519 29.4\n" + oven)
+    expect run_command("convert noted -", input: "400\t# page #3\r\n  #\r\n318 #")
+      == CommandResult { stdout }
+  })
+}
