@@ -25,15 +25,26 @@ pub fn BadLine.message(self) -> Text {
   "line {@line}: {reason}"
 }
 
-spec fn before_comment(bytes: [u8]) -> [u8] { bytes[..bytes.find_or_end('#')] }
+// Whether there's a # here, with white space or the line's edge on each side.
+spec fn starts_comment(bytes: [u8], at: Int) -> Bool {
+  bytes.get(at) == '#'
+    and (bytes.get(at - 1) else ' ').is_space()
+    and (bytes.get(at + 1) else ' ').is_space()
+}
+
+spec fn before_comment(bytes: [u8]) -> [u8] {
+  bytes[..range_list(0, bytes.size).find_where(at => starts_comment(bytes, at)) else bytes.size]
+}
 
 // Only a line with nothing but white space before its comment may be passed over.
 pub spec fn is_blank(bytes: [u8]) -> Bool {
   every byte in before_comment(bytes) { byte.is_space() }
 }
 
-spec fn is_text(bytes: [u8]) -> Bool {
-  not bytes.trim_end().has('\r') and is_utf8(before_comment(bytes).trim())
+spec fn is_legible(bytes: [u8]) -> Bool {
+  not bytes.trim_end().has('\r')
+    and is_utf8(before_comment(bytes).trim())
+    and not before_comment(bytes).has('#')
 }
 
 spec fn fields_of(bytes: [u8]) -> List<List<u8>> {
@@ -58,7 +69,7 @@ pub spec fn states_value(bytes: [u8], raw: Integer) -> Bool {
 
 // Returns a line without its comment, which may be in any encoding.
 fn content(line: Int, bytes: [u8]) -> Str {
-  claim succeeds == is_text(bytes)
+  claim succeeds == is_legible(bytes)
   claim if succeeds { result == before_comment(bytes).trim() }
   claim if succeeds { result.is_empty() == is_blank(bytes) }
   claim if fails bad { bad.line == line }
@@ -89,7 +100,7 @@ spec fn Sheet.accepts(self, bytes: [u8]) -> Bool {
 
 // Adds a line that has a raw value and a reading, with spaces, tabs or a comma between them.
 pub fn Sheet.add_line(edit self, line: Int, bytes: [u8]) {
-  claim succeeds == (is_text(bytes) and (is_blank(bytes) or (old self).accepts(bytes)))
+  claim succeeds == (is_legible(bytes) and (is_blank(bytes) or (old self).accepts(bytes)))
   claim if fails bad { bad.line == line }
   claim if fails or is_blank(bytes) { self == old self }
   claim if succeeds and not is_blank(bytes) {
@@ -123,7 +134,8 @@ pub fn Sheet.add_line(edit self, line: Int, bytes: [u8]) {
 
 // Reads a line that has one raw value to convert, or nothing.
 pub fn parse_value(line: Int, bytes: [u8]) -> Integer? {
-  claim succeeds == (is_text(bytes) and (is_blank(bytes) or is_whole(before_comment(bytes).trim())))
+  claim succeeds
+    == (is_legible(bytes) and (is_blank(bytes) or is_whole(before_comment(bytes).trim())))
   claim if fails bad { bad.line == line }
   claim if succeeds {
     if result is some(raw) { states_value(bytes, raw) } else { is_blank(bytes) }

@@ -34,7 +34,33 @@ test "every reading needs the same number of places" {
 test "any line is either read or refused" (line: List<u8>) {
   var sheet = Sheet {}
   sheet.add_line(1, line) catch _ { return }
-  expect sheet.samples.is_empty() == line.cut('#').0.trim().is_empty()
+  expect sheet.samples.is_empty() == words_before_comment(line).is_empty()
+}
+
+// A comment starts at the first word that's just a #.
+fn words_before_comment(line: [u8]) -> List<List<u8>> {
+  words = line.words().map(word => copy word)
+  copy words[..words.find_where(word => word == "#") else words.size]
+}
+
+test "of all short lines, only a comment is left unread" {
+  alphabet = "7# \t,x"
+  size = each(0..=6)
+  for code in 0..6.pow(size) {
+    line = List.filled_by(size, at => alphabet[code / 6.pow(at) % 6])
+    words = words_before_comment(line)
+    if words.any(word => word.has('#')) {
+      expect parse_value(1, line) fails bad and bad.message().contains("comment")
+      expect sheet_of(concat(["5 ", line])) fails bad and bad.message().contains("comment")
+    } else if words.is_empty() {
+      expect parse_value(1, line) is none
+    } else if words is [word] and word.to_int() is some(number) {
+      expect parse_value(1, line) == Integer.from_int(number)
+      expect sheet_of(concat(["5 ", line])).samples == samples_of([(5, number)])
+    } else {
+      expect parse_value(1, line) fails BadLine { problem: :bad_raw, .. }
+    }
+  }
 }
 
 test "a line of values has one whole number" {
