@@ -12,8 +12,6 @@
   with numbers of any size, and not just the few that are offered.
 - **Does "-0.0" say that the value was below zero?** Programs differ, so it's read as 0.0, and zero
   is printed with no sign.
-- **Can a `#` be part of damaged data?** Any `#` starts a comment, so `12#4` is read as 12, and a
-  line of `#N/A` is passed over. REVIEWS.md has this and the review's other questions.
 
 ## Rules that must always hold
 1. A formula that I'm offered reproduces every one of my samples, digit for digit.
@@ -23,7 +21,8 @@
 3. I'm told that samples conflict only if no formula fits them, and the group that's named is small,
    with no sample to spare. I'm told that all the others fit without a sample only if they do.
 4. The slope that I'm offered is the simplest one that fits, and the range has just those that fit.
-5. No line of my files is skipped or misread silently, and no number is too large to be exact.
+5. No line of my files is skipped or misread silently, unless it's blank or a comment, which starts
+   at a `#` that stands alone. No number is too large to be exact.
 
 ## Other rules
 - Samples need at least two different raw values, or the file is refused. Two different readings of

@@ -8,7 +8,9 @@ Build it with `stet release -o out/unscale`, and put out/ on your PATH.
 
 ## Finding the formula
 Write each raw value and its printed reading on a line, with spaces, tabs or a comma between them.
-Every reading needs the same number of decimal places. A `#` starts a comment.
+Every reading needs the same number of decimal places. In either file, a `#` starts a comment if it
+stands alone, with white space or the line's edge on each side. Outside a comment, any other `#`, as
+in `#N/A`, `12#4` or `400 #note`, stops the run.
 
     $ printf '%s\n' '0 -40.0' '137 -22.9' '322 0.3' '519 24.9' '642 40.3' '1001 85.1' > oven.txt
     $ unscale fit oven.txt
@@ -48,7 +50,7 @@ certain value can then differ from what it printed.
       line 3: 322 0.3
       line 4: 519 29.4  (all the others fit without this one)
 
-Check those lines against the printout, and correct the wrong one or put a `#` before it.
+Check those lines against the printout, and correct the wrong one or put `#` and a space before it.
 
 The exit code is 0 if a formula fits, 1 if none does, 2 for input or options that can't be used, and
 3 if the output couldn't be written. A million values take about 3 seconds, and a million samples 6.

@@ -1,4 +1,4 @@
-// Reads the user's files a line at a time. Blank lines and whatever follows a # are ignored.
+// Reads the user's files a line at a time. Blank lines and comments are ignored.
 import big { Integer }
 import system
 import ./formula { Sample }
@@ -6,6 +6,7 @@ import ./reading { is_decimal, parse_reading, places_in, spells }
 
 pub type Problem =
   | not_text
+  | stray_hash
   | not_a_pair
   | bad_raw
   | bad_reading
@@ -16,6 +17,7 @@ pub data BadLine { line: Int, problem: Problem }
 pub fn BadLine.message(self) -> Text {
   reason = match @problem {
     :not_text => "expected UTF-8 text, with lines that end in LF or CR LF"
+    :stray_hash => "a # that touches other text may be damaged data. To write a comment, put a space on each side of its #"
     :not_a_pair => "expected a raw value and its reading, such as 512 25.0"
     :bad_raw => "a raw value has to be a whole number, such as 512"
     :bad_reading => "a reading has to be a plain decimal number, such as -25.0"
@@ -76,7 +78,18 @@ fn content(line: Int, bytes: [u8]) -> Str {
 
   // In a file whose lines end in CR alone, one comment would hide all that follows it.
   if bytes.trim_end().has('\r') { fail BadLine { line, problem: :not_text } }
-  bytes.cut('#').0.trim().utf8() else fail BadLine { line, problem: :not_text }
+  at = bytes.find_or_end('#')
+  text = bytes[..at].trim().utf8() else fail BadLine { line, problem: :not_text }
+  if at < bytes.size and not stands_alone(bytes, at) { fail BadLine { line, problem: :stray_hash } }
+  prove before_comment(bytes) == bytes[..at] by {
+    prove at == bytes.size or range_list(0, bytes.size)[at] == at
+  }
+
+  text
+}
+
+fn stands_alone(bytes: [u8], at: Int) -> Bool {
+  (at == 0 or bytes[at - 1].is_space()) and (at == bytes.size - 1 or bytes[at + 1].is_space())
 }
 
 fn parse_raw(line: Int, text: Str) -> Integer {

@@ -27,6 +27,12 @@ test "a line that could be misread is refused" {
   expect sheet_of("# old Mac\r1 2\r3 4\r") fails BadLine { line: 1, problem: :not_text }
 }
 
+test "a # that touches other text is refused, even before a comment" {
+  line = each("#####", "#519 29.4", "400 #note", "400# note", "## note", "12#4 # note", "1,# note")
+  expect sheet_of(line) fails BadLine { line: 1, problem: :stray_hash }
+  expect parse_value(1, line) fails BadLine { line: 1, problem: :stray_hash }
+}
+
 test "every reading needs the same number of places" {
   expect sheet_of("\n1 0.25\n2 0.5") fails BadLine { line: 3, problem: :mixed_places(1, 2, 2) }
 }

@@ -142,7 +142,7 @@ fn Layout.text(self, rest: Str, last_line: Str) -> Text {
   for at, (kind, has_cr) in @lines {
     text.add(match kind {
       :numbers => "{at}{rest}"
-      :commented => "\t{at}{rest}# 7, 7"
+      :commented => "\t{at}{rest} # 7, 7"
       :blank => ""
       :comment => " # 7 7"
     })
