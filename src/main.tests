@@ -214,3 +214,13 @@ test "a # that stands alone starts a comment, which may hold any other" with sce
       == CommandResult { stdout }
   })
 }
+
+test "a comment doesn't hide the rest of a file whose lines end in NEL" with scenarios {
+  reason = "expected UTF-8 text, with lines that end in LF or CR LF"
+  with_tool(() => {
+    expect run_command("convert oven -", input: "400 # first\u{85}318\u{85}")
+      == refusal("standard input: line 1: {reason}")
+    expect run_command("fit -", input: "0 0\n10 5 # second\u{85}20 99\u{85}")
+      == refusal("standard input: line 2: {reason}")
+  })
+}
