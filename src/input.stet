@@ -43,8 +43,16 @@ pub spec fn is_blank(bytes: [u8]) -> Bool {
   every byte in before_comment(bytes) { byte.is_space() }
 }
 
-spec fn is_legible(bytes: [u8]) -> Bool {
+// Whether it's still one line where lines end in CR, NEL, or Unicode's line or paragraph separator.
+spec fn is_one_line(bytes: [u8]) -> Bool {
   not bytes.trim_end().has('\r')
+    and not bytes.contains("\u{85}")
+    and not bytes.contains("\u{2028}")
+    and not bytes.contains("\u{2029}")
+}
+
+spec fn is_legible(bytes: [u8]) -> Bool {
+  is_one_line(bytes)
     and is_utf8(before_comment(bytes).trim())
     and not before_comment(bytes).has('#')
 }

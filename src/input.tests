@@ -69,6 +69,37 @@ test "of all short lines, only a comment is left unread" {
   }
 }
 
+type Ending = lf | cr_lf | cr | nel | line_separator | paragraph_separator
+type Lines = List<(Bool, Ending)> where it.size <= 5  // Each says whether it has a comment.
+
+table text_of(ending: Ending) -> Str {
+  :lf                  => "\n"
+  :cr_lf               => "\r\n"
+  :cr                  => "\r"
+  :nel                 => "\u{85}"
+  :line_separator      => "\u{2028}"
+  :paragraph_separator => "\u{2029}"
+}
+
+test "however its lines end, a file gives all of its samples or is refused" (lines: Lines) {
+  var text = ""
+  for (has_comment, ending) in lines {
+    text.add("1 2{if has_comment { " # note" } else { "" }}{text_of(ending)}")
+  }
+
+  text.add("1 2")
+  if lines.all(line => line.1 is :lf | :cr_lf) {
+    expect sheet_of(text).samples.size == lines.size + 1
+  } else {
+    expect sheet_of(text) fails BadLine { problem: :not_text, .. }
+  }
+}
+
+test "a comment may have characters that share a byte with a line ending" {
+  expect sheet_of("1 2 # \u{c5} \u{b0}C \u{2026} \u{2005} \u{a8}\u{a9}").samples.size == 1
+  expect sheet_of(concat(["1 2 # ", [0x85]])).samples.size == 1
+}
+
 test "a line of values has one whole number" {
   expect parse_value(1, " -12 # first") == big.Integer.from_int(-12)
   expect parse_value(1, " # nothing") is none
