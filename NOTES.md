@@ -12,6 +12,8 @@
   with numbers of any size, and not just the few that are offered.
 - **Does "-0.0" say that the value was below zero?** Programs differ, so it's read as 0.0, and zero
   is printed with no sign.
+- **Does a form feed or a vertical tab end a comment?** They aren't taken for line endings, so a
+  comment runs past them to the LF. Refusing them would also refuse a page break in a comment.
 
 ## Rules that must always hold
 1. A formula that I'm offered reproduces every one of my samples, digit for digit.
@@ -30,6 +32,9 @@
 - "All the others fit without this one" leaves out one line, so a misprint that's on two lines
   doesn't get that note.
 - Every well-formed sample is accepted. A malformed line stops the run, and is never left out.
+- Lines end in LF or CR LF. A CR inside a line is refused, even in a comment, and so is any NEL
+  (U+0085), line separator (U+2028) or paragraph separator (U+2029). That message comes before the
+  one about a `#`, as does the one for text that isn't UTF-8.
 - A reading may be written as `.5`, `5.` or `+007`. Exponents, units, thousands separators and
   decimal commas aren't understood, and a line that has a comma is split there.
 - A slope is simplest in the display's own units, such as volts, and not in units of its last digit.

@@ -84,8 +84,8 @@ fn content(line: Int, bytes: [u8]) -> Str {
   claim if succeeds { result.is_empty() == is_blank(bytes) }
   claim if fails bad { bad.line == line }
 
-  // In a file whose lines end in CR alone, one comment would hide all that follows it.
-  if bytes.trim_end().has('\r') { fail BadLine { line, problem: :not_text } }
+  // In a file whose lines end in another way, one comment would hide all that follows it.
+  if has_other_ending(bytes) { fail BadLine { line, problem: :not_text } }
   at = bytes.find_or_end('#')
   text = bytes[..at].trim().utf8() else fail BadLine { line, problem: :not_text }
   if at < bytes.size and not stands_alone(bytes, at) { fail BadLine { line, problem: :stray_hash } }
@@ -94,6 +94,13 @@ fn content(line: Int, bytes: [u8]) -> Str {
   }
 
   text
+}
+
+fn has_other_ending(bytes: [u8]) -> Bool {
+  bytes.trim_end().has('\r')
+    or bytes.contains("\u{85}")
+    or bytes.contains("\u{2028}")
+    or bytes.contains("\u{2029}")
 }
 
 fn stands_alone(bytes: [u8], at: Int) -> Bool {
