@@ -1,23 +1,14 @@
 # Notes
 
 ## Open questions about the spec
-- **Which rounding styles?** The spec names none. There are five: half-away, half-even, toward-zero,
-  floor and ceiling. Rounding ties upward is floor with a larger offset, so it's covered too. Rounding
-  away from zero isn't, nor is floating-point error, and REVIEWS.md shows how each can make a
-  certain value wrong.
-- **What if readings have different numbers of decimal places?** "12.5" beside "12.47" may be a
-  dropped zero, a coarser range or a slip in copying, and each means a different inequality. Such a
-  file is refused, and the message names both lines.
-- **What does "all fitting formulas" cover?** Every formula that fits in any of the styles tried,
-  with numbers of any size, and not just the few that are offered.
-- **Does "-0.0" say that the value was below zero?** Programs differ, so it's read as 0.0, and zero
-  is printed with no sign.
 - **Does a form feed or a vertical tab end a comment?** They aren't taken for line endings, so a
   comment runs past them to the LF. Refusing them would also refuse a page break in a comment.
 
 ## Rules that must always hold
-1. A formula that I'm offered reproduces every one of my samples, digit for digit.
-2. A value is marked certain only if every formula that fits my samples gives that reading. If it's
+1. A formula that I'm offered reproduces every one of my samples, digit for digit. In half-either, a
+   sample's tie goes the way that it was printed.
+2. A value is marked certain only if every formula that fits my samples, in any style tried, gives
+   that reading. In half-either, that's whichever way the ties that I have no sample for go. If it's
    uncertain, every such formula gives a reading in the range that I'm shown, and the reading and
    both ends of the range each come from one of them.
 3. I'm told that samples conflict only if no formula fits them, and the group that's named is small,
@@ -28,7 +19,12 @@
 
 ## Other rules
 - Samples need at least two different raw values, or the file is refused. Two different readings of
-  one raw value are a conflict, and a repeated sample is harmless.
+  one raw value are a conflict, even in half-either, and a repeated sample is harmless.
+- half-either is tried only when `--rounding` names it, and its row comes last. It rounds to the
+  nearest, and an exact tie may go up or down, separately for each raw value.
+- With half-either, a sample's raw value converts to its reading, certain. At any other, the range
+  covers both sides of a tie, and if `reading` is from this style's formula, it's the even digit.
+- The conflict message ends by suggesting half-either just when no style was named and it would fit.
 - "All the others fit without this one" leaves out one line, so a misprint that's on two lines
   doesn't get that note.
 - Every well-formed sample is accepted. A malformed line stops the run, and is never left out.
@@ -37,6 +33,7 @@
   one about a `#`, as does the one for text that isn't UTF-8.
 - A reading may be written as `.5`, `5.` or `+007`. Exponents, units, thousands separators and
   decimal commas aren't understood, and a line that has a comma is split there.
+- `-0.0` is read as 0.0, and zero is printed with no sign. A file's last line needs no ending.
 - A slope is simplest in the display's own units, such as volts, and not in units of its last digit.
   Of several whole numbers, the nearest to zero is chosen. The number to add is then the simplest
   that fits, and if it's a fraction, all three numbers are multiplied by its denominator.
