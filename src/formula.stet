@@ -6,6 +6,18 @@ import ./rounding { Style }
 // A stored value and what was printed for it. The reading has no decimal point, so 12.5 is 125.
 pub data Sample { line: Int, raw: Integer, reading: Integer }
 
+// Whether no sample has another reading for `raw`.
+pub spec fn agrees_with(samples: [Sample], raw: Integer, reading: Integer) -> Bool {
+  every sample in samples {
+    if sample.raw == raw { sample.reading == reading }
+  }
+}
+
+// Whether each raw value has just one reading.
+pub spec fn is_consistent(samples: [Sample]) -> Bool {
+  every sample in samples { agrees_with(samples, sample.raw, sample.reading) }
+}
+
 // Stands for (raw * multiply + add) / divide.
 pub data Formula { multiply: Integer, add: Integer, divide: Positive }
 
