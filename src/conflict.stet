@@ -26,9 +26,7 @@ pub fn conflicting_group(recovery: Recovery) -> List<Sample> {
 pub spec fn others_fit(recovery: Recovery, suspect: Sample) -> Bool {
   any attempt in recovery.attempts {
     any formula: Candidate {
-      every sample in recovery.samples {
-        sample == suspect or formula.prints(attempt.style, sample.raw, sample.reading)
-      }
+      formula.fits(attempt.style, recovery.samples.filter(sample => sample != suspect))
     }
   }
 }

@@ -1,30 +1,42 @@
 import ./helpers { samples_of, without }
 import ./model { Printout, model_fits, model_round }
 import ./recovery { recover }
-import ./rounding { Style }
+import ./rounding { Style, styles_to_try }
 
-fn anything_fits(pairs: [(Int, Int)]) -> Bool { Style.all.any(style => model_fits(style, pairs)) }
+fn anything_fits(styles: [Style], pairs: [(Int, Int)]) -> Bool {
+  styles.any(style => model_fits(style, pairs))
+}
 
-fn expect_same_as_model(pairs: [(Int, Int)]) {
-  if anything_fits(pairs) { return }
-  recovery = recover(Style.all, samples_of(pairs), 0)
+fn some_styles() -> List<Style> {
+  styles_to_try(each([], [Style.half_either], Style.all.list()))
+}
+
+fn expect_same_as_model(styles: [Style], pairs: [(Int, Int)]) {
+  if anything_fits(styles, pairs) { return }
+  recovery = recover(styles, samples_of(pairs), 0)
   group = conflicting_group(recovery)
   named = group.map(sample => pairs[sample.line - 1])
-  expect not anything_fits(named)
+  expect not anything_fits(styles, named)
   for at, sample in group {
-    expect anything_fits(without(named, at))
-    expect is_suspect(recovery, sample) == anything_fits(without(pairs, sample.line - 1))
+    expect anything_fits(styles, without(named, at))
+    expect is_suspect(recovery, sample) == anything_fits(styles, without(pairs, sample.line - 1))
   }
 }
 
 test "the group conflicts in every style, and needs each of its samples" (printout: Printout) {
-  expect_same_as_model(printout.pairs())
+  expect_same_as_model(some_styles(), printout.pairs())
 }
 
 test "the same holds for all small readings of four raw values" {
+  styles = some_styles()
   for code in 0..5.pow(4) {
     readings = [1, 5, 25, 125].map(place => code / place % 5 - 2)
-    expect_same_as_model([(1, readings[0]), (0, readings[1]), (4, readings[2]), (2, readings[3])])
+    expect_same_as_model(styles, [
+      (1, readings[0]),
+      (0, readings[1]),
+      (4, readings[2]),
+      (2, readings[3]),
+    ])
   }
 }
 
@@ -33,7 +45,7 @@ test "one misprint among many samples is the only suspect" {
     List.filled_by(100, at => (at * 37 % 100, model_round(:half_away, at * 37 % 100 * 500, 93)))
   misprint = each(0, 1, 50, 99)
   pairs[misprint].1 += 9
-  recovery = recover(Style.all, samples_of(pairs), 0)
+  recovery = recover(some_styles(), samples_of(pairs), 0)
   group = conflicting_group(recovery)
   expect group.size == 3
   expect group.filter(sample => is_suspect(recovery, sample)).map(sample => sample.line)

@@ -25,8 +25,7 @@ pub fn convert(recovery: Recovery, raw: Integer) -> Conversion {
     every attempt in recovery.attempts {
       every lost: Candidate {
         every printed: Integer {
-          if lost.fits(attempt.style, recovery.samples)
-              and lost.prints(attempt.style, raw, printed) {
+          if lost.also_prints(attempt.style, recovery.samples, raw, printed) {
             printed.value() == result.reading.value()
           }
         }
@@ -35,13 +34,17 @@ pub fn convert(recovery: Recovery, raw: Integer) -> Conversion {
   }
 
   // The lost program may have printed any of the three, so a value is uncertain only if two
-  // formulas that fit disagree on it.
+  // formulas that fit disagree on it, or a tie can go either way.
   claim is_possible(recovery, raw, result.reading)
   claim is_possible(recovery, raw, result.lowest) and is_possible(recovery, raw, result.highest)
   claim recovery.best() is some((style, best))
     and best.in_digits(recovery.scale).prints(style, raw, result.reading)
 
   (style, formula) = recovery.best() else panic("something fits")
+  if recovery.by_raw.get(raw) is some(sample) {
+    return Conversion { reading: sample.reading, lowest: sample.reading, highest: sample.reading }
+  }
+
   reading = formula.times(recovery.scale).reading(style, raw)
   var conversion = Conversion { reading, lowest: reading, highest: reading }
   for at, attempt in recovery.attempts {
@@ -66,7 +69,7 @@ pub fn convert(recovery: Recovery, raw: Integer) -> Conversion {
 pub spec fn covers(conversion: Conversion, style: Style, samples: [Sample], raw: Integer) -> Bool {
   every formula: Candidate {
     every reading: Integer {
-      if formula.fits(style, samples) and formula.prints(style, raw, reading) {
+      if formula.also_prints(style, samples, raw, reading) {
         conversion.lowest.value() <= reading.value() <= conversion.highest.value()
       }
     }
@@ -77,7 +80,7 @@ pub spec fn covers(conversion: Conversion, style: Style, samples: [Sample], raw:
 pub spec fn is_possible(recovery: Recovery, raw: Integer, reading: Integer) -> Bool {
   any attempt in recovery.attempts {
     any formula: Candidate {
-      formula.fits(attempt.style, recovery.samples) and formula.prints(attempt.style, raw, reading)
+      formula.also_prints(attempt.style, recovery.samples, raw, reading)
     }
   }
 }

@@ -1,6 +1,7 @@
 import ./helpers { integer, samples_of }
 import ./model { Printout, model_fits, model_round }
 import ./recovery { recover }
+import ./rounding { styles_to_try }
 
 type Query = Int where -20 <= it <= 20
 
@@ -25,6 +26,7 @@ fn expect_exact_range(styles: [Style], pairs: [(Int, Int)], raw: Int) {
 
 test "the range is no wider and no narrower than the model's" (printout: Printout, raw: Query) {
   expect_exact_range(Style.all, printout.pairs(), raw)
+  expect_exact_range(styles_to_try([]), printout.pairs(), raw)
   for style in Style.all { expect_exact_range([style], printout.pairs(), raw) }
 }
 
@@ -38,14 +40,13 @@ test "the same holds for all small readings of four raw values" {
 }
 
 test "the lost program's own reading is always in the range" (printout: Printout, raw: Query) {
-  (lowest, highest) = range_at(Style.all, Printout { ..printout, slips: [] }.pairs(), raw) else {
+  styles = each(Style.all.list(), styles_to_try([]) + [printout.style], [printout.style])
+  (lowest, highest) = range_at(styles, Printout { ..printout, slips: [] }.pairs(), raw) else {
     expect printout.raws.all(other => other == printout.raws[0])
     return
   }
 
-  expect lowest
-    <= model_round(printout.style, raw * printout.multiply + printout.add, printout.divide)
-    <= highest
+  expect lowest <= printout.reading(raw) <= highest
 }
 
 test "samples above zero don't settle how the program rounded below it" {

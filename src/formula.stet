@@ -27,13 +27,31 @@ pub spec data Candidate { multiply: Int, add: Int, divide: Int } where divide > 
 
 pub spec fn Candidate.top_at(self, raw: Integer) -> Int { raw.value() * @multiply + @add }
 
-// Whether a program with this formula and rounding style prints `reading` for `raw`.
+// Whether a program with this formula and rounding style can print `reading` for `raw`.
 pub spec fn Candidate.prints(self, style: Style, raw: Integer, reading: Integer) -> Bool {
   style.rounds(@top_at(raw), @divide, reading.value())
 }
 
-pub spec fn Candidate.fits(self, style: Style, samples: [Sample]) -> Bool {
+pub spec fn Candidate.prints_each(self, style: Style, samples: [Sample]) -> Bool {
   every sample in samples { @prints(style, sample.raw, sample.reading) }
+}
+
+// In half-either a tie can go either way, but always goes the same way for one raw value.
+pub spec fn Candidate.fits(self, style: Style, samples: [Sample]) -> Bool {
+  @prints_each(style, samples) and (style is not :half_either or is_consistent(samples))
+}
+
+// Whether one program with this formula and style can print both the samples and this reading.
+pub spec fn Candidate.also_prints(
+  self,
+  style: Style,
+  samples: [Sample],
+  raw: Integer,
+  reading: Integer,
+) -> Bool {
+  @fits(style, samples)
+    and @prints(style, raw, reading)
+    and (style is not :half_either or agrees_with(samples, raw, reading))
 }
 
 // Whether multiply / divide is `scale` times `slope`.
@@ -83,10 +101,10 @@ pub fn Formula.reading(self, style: Style, raw: Integer) -> Integer {
 }
 
 pub fn Formula.reproduces(self, style: Style, samples: [Sample]) -> Bool {
-  claim if result { @candidate().fits(style, samples) }
+  claim if result { @candidate().prints_each(style, samples) }
 
   for sample in samples {
-    if @reading(style, sample.raw) != sample.reading { return false }
+    if not style.can_round(@value_at(sample.raw), sample.reading) { return false }
   }
 
   true

@@ -7,13 +7,13 @@ import ./conversion { convert }
 import ./input { BadLine, Sheet, parse_value }
 import ./recovery { Recovery, TooFewSamples, recover }
 import ./report
-import ./rounding { Style }
+import ./rounding { Style, styles_to_try }
 
 // Recovers the formula behind a lost program's readings. Each line of SAMPLES has a raw whole
 // number and the reading that was printed for it, as in "512 25.0". Either file may be -,
 // for standard input.
 data Options {
-  rounding: List<Style>,  // try only this rounding style
+  rounding: List<Style>,  // try only this rounding style, and half-either only if it's named
   command: Command,
 }
 
@@ -108,7 +108,7 @@ fn run_convert(samples: cli.FileOrDash, values: cli.FileOrDash, styles: [Style])
 }
 
 fn run(options: Options) {
-  styles = Style.all.filter(style => options.rounding.is_empty() or options.rounding.has(style))
+  styles = styles_to_try(options.rounding)
   match options.command {
     :fit(samples) => run_fit(samples, styles)
     :convert(samples, values) => run_convert(samples, values, styles)

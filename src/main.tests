@@ -4,8 +4,11 @@ import server/scenarios { CommandResult, run_command, start_command, write_file 
 // The lost program showed raw / 8 - 40, with ties rounded away from zero.
 const oven = "# raw printed\n0 -40.0\n137 -22.9\n322 0.3\n519 24.9\n642 40.3\n1001 85.1\n"
 
+// The lost program showed raw * 0.05 in floating point, so the tie at 129 went up, and at 145 down.
+const floats = "129 6.5\n145 7.2\n241 12.1\n275 13.8\n522 26.1\n"
+
 fn with_tool(scene: fn()) {
-  scenarios.run(main, autostart: false, files: [("oven", oven)], scene)
+  scenarios.run(main, autostart: false, files: [("oven", oven), ("floats", floats)], scene)
 }
 
 fn refusal(message: Str) -> CommandResult {
@@ -222,5 +225,58 @@ test "a comment doesn't hide the rest of a file whose lines end in NEL" with sce
       == refusal("standard input: line 1: {reason}")
     expect run_command("fit -", input: "0 0\n10 5 # second\u{85}20 99\u{85}")
       == refusal("standard input: line 2: {reason}")
+  })
+}
+
+test "half-either fits ties that went both ways" with scenarios {
+  stdout = """
+    5 samples, rounded to 1 decimal place
+
+    rounding     simplest formula    what fits
+    half-either  (raw * 1 + 0) / 20  1/20 <= slope <= 1/20
+
+    """
+  with_tool(() => {
+    expect run_command("fit --rounding half-either floats") == CommandResult { stdout }
+  })
+}
+
+test "in half-either, a tie is certain only if it's a sample" with scenarios {
+  stdout = """
+    raw,reading,status,lowest,highest
+    129,6.5,certain,6.5,6.5
+    145,7.2,certain,7.2,7.2
+    147,7.4,uncertain,7.3,7.4
+    149,7.4,uncertain,7.4,7.5
+    -3,-0.2,uncertain,-0.2,-0.1
+    200,10.0,certain,10.0,10.0
+
+    """
+  with_tool(() => {
+    others = each("", " -r floor -r half-even")
+    input = "129\n145\n147\n149\n-3\n200\n"
+    expect run_command("convert -r half-either floats -{others}", input: input)
+      == CommandResult { stdout }
+  })
+}
+
+test "half-either's row comes last, and both readings of one tie conflict" with scenarios {
+  stdout = """
+    3 samples, rounded to 1 decimal place
+
+    rounding     simplest formula  what fits
+    half-even    none              lines 1 and 2 conflict
+    half-either  none              lines 1 and 2 conflict
+
+    """
+  stderr = """
+    unscale: no formula fits, because these samples conflict:
+      line 1: 145 7.2  (all the others fit without this one)
+      line 2: 145 7.3  (all the others fit without this one)
+
+    """
+  with_tool(() => {
+    expect run_command("fit -r half-either -r half-even -", input: "145 7.2\n145 7.3\n522 26.1\n")
+      == CommandResult { exit_code: 1, stdout, stderr }
   })
 }

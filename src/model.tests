@@ -6,6 +6,7 @@ import ./rounding { Style }
 pub type Small = Int where -6 <= it <= 6
 pub type Divisor = Int where 1 <= it <= 8
 
+// In half-either, this sends a tie to the even digit, and `model_gives` allows both.
 pub fn model_round(style: Style, top: Int, bottom: Int) -> Int {
   below = top.floor_div(bottom)
   twice_rest = 2 * (top - below * bottom)
@@ -14,10 +15,19 @@ pub fn model_round(style: Style, top: Int, bottom: Int) -> Int {
     :ceiling => true
     :toward_zero => top < 0
     :half_away => twice_rest > bottom or (twice_rest == bottom and top > 0)
-    :half_even => twice_rest > bottom or (twice_rest == bottom and below % 2 != 0)
+    :half_even | :half_either => twice_rest > bottom or (twice_rest == bottom and below % 2 != 0)
   }
 
   if goes_up { below + 1 } else { below }
+}
+
+fn is_free_tie(style: Style, top: Int, bottom: Int) -> Bool {
+  style is :half_either and 2 * top.floor_mod(bottom) == bottom
+}
+
+pub fn model_gives(style: Style, top: Int, bottom: Int, reading: Int) -> Bool {
+  if is_free_tie(style, top, bottom) { return reading - top.floor_div(bottom) is 0 | 1 }
+  reading == model_round(style, top, bottom)
 }
 
 // Says that the value at `raw` is at least or at most quarters / 4.
@@ -27,7 +37,7 @@ data Bound { raw: Int, quarters: Int, is_open: Bool }
 // is odd, the values go on up to the next one, and leave it out.
 fn bound(style: Style, raw: Int, reading: Int, step: Int) -> Bound {
   var quarters = 4 * reading
-  while model_round(style, quarters + step, 4) == reading { quarters += step }
+  while model_gives(style, quarters + step, 4, reading) { quarters += step }
   is_open = quarters % 2 != 0
   Bound { raw, quarters: if is_open { quarters + step } else { quarters }, is_open }
 }
@@ -57,6 +67,7 @@ fn is_within(a: Int, b: Int, is_open: Bool) -> Bool {
 }
 
 pub fn model_fits(style: Style, pairs: [(Int, Int)]) -> Bool {
+  if pairs.any(a => pairs.any(b => a.0 == b.0 and a.1 != b.1)) { return false }
   bounds = slope_bounds(style, pairs)
   bounds.all(a => {
     if a.run == 0 { return is_within(0, a.rise, a.is_open) }
@@ -77,6 +88,7 @@ pub data Printout {
   multiply: Small,
   add: Small,
   divide: Divisor,
+  ties_up: FewRaws,  // In half-either, a tie goes up at these raw values, and down at the others.
   raws: FewRaws,
   slips: FewSlips,
 }
@@ -84,8 +96,14 @@ pub data Printout {
 pub type FewRaws = List<Small> where it.size <= 8
 pub type FewSlips = List<(u8, Bool)> where it.size <= 2
 
+pub fn Printout.reading(self, raw: Int) -> Int {
+  top = raw * @multiply + @add
+  if not is_free_tie(@style, top, @divide) { return model_round(@style, top, @divide) }
+  top.floor_div(@divide) + if @ties_up.any(up => up == raw) { 1 } else { 0 }
+}
+
 pub fn Printout.pairs(self) -> List<(Int, Int)> {
-  var pairs = @raws.map(raw => (Int(raw), model_round(@style, raw * @multiply + @add, @divide)))
+  var pairs = @raws.map(raw => (Int(raw), @reading(raw)))
   for (at, is_up) in @slips {
     if Int(at) < pairs.size {
       pairs[at].1 += if is_up { 1 } else { -1 }

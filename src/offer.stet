@@ -31,7 +31,7 @@ pub spec fn has_all_slopes(region: Region, slopes: Interval, scale: Positive) ->
 
 // The region has to be that of the samples. `scale` is how many of the last digit make 1.
 pub fn simplest_offer(region: Region, samples: [Sample], scale: Positive) -> Offer {
-  claim result.formula.in_digits(scale).fits(region.style, samples)
+  claim result.formula.in_digits(scale).prints_each(region.style, samples)
   claim result.is_simplest(region, scale)
   claim if region.is_tight() { has_all_slopes(region, result.slopes, scale) }
 

@@ -1,6 +1,6 @@
 import big
 import ./helpers { formula_of, integer, samples_of }
-import ./model { Printout, model_round, model_slope_fits }
+import ./model { Printout, model_gives, model_round, model_slope_fits }
 import ./region { intersect }
 import ./rounding { Style }
 
@@ -33,8 +33,7 @@ test "an offer fits, and the model finds no simpler slope" (printout: Printout) 
   offer = offer_for(style, pairs, scale) else return
   Formula { multiply, add, divide } = offer.formula
   for (raw, reading) in pairs {
-    expect model_round(style, (raw * small(multiply) + small(add)) * scale, small(divide))
-      == reading
+    expect model_gives(style, (raw * small(multiply) + small(add)) * scale, small(divide), reading)
   }
 
   (top, bottom) = (small(offer.slope.top), small(offer.slope.bottom))

@@ -3,6 +3,7 @@ import big { Integer }
 import ./formula { Candidate, Formula, Sample }
 import ./fraction { Positive }
 import ./offer { Offer, has_all_slopes, simplest_offer }
+import ./printed { samples_by_raw }
 import ./region { Region, intersect, is_conflict }
 import ./rounding { Style }
 import ./spare { has_no_spare, without_spares }
@@ -34,9 +35,15 @@ pub type Recovery {
   pub readonly places: Size,
   pub readonly scale: Positive,
   pub readonly attempts: List<Attempt>,
+  // Only half-either needs this, so it's otherwise empty.
+  pub readonly by_raw: Map<Integer, Sample>,
 }
   claim @scale.value() == big.power(10, @places)
   claim every attempt in @attempts { attempt.is_right(@samples, @scale) }
+  claim every raw, sample in @by_raw { sample.raw == raw and @samples.has(sample) }
+  claim if any attempt in @attempts { attempt.style is :half_either } {
+    every sample in @samples { @by_raw.has(sample.raw) }
+  }
 
 // There aren't two different raw values, so nothing is known about the slope.
 pub data TooFewSamples {}
@@ -52,7 +59,8 @@ pub fn recover(styles: [Style], samples: [Sample], places: Size) -> Recovery {
   scale: Positive = Integer.from_int(10).pow(places)
   var attempts = List<Attempt>()
   for style in styles { attempts.push(try_style(style, samples, scale)) }
-  Recovery { samples, places, scale, attempts }
+  by_raw = if styles.has(:half_either) { samples_by_raw(samples) } else { Map<Integer, Sample>() }
+  Recovery { samples, places, scale, attempts, by_raw }
 }
 
 fn try_style(style: Style, samples: [Sample], scale: Positive) -> Attempt {

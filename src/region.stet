@@ -5,6 +5,7 @@ import ./corner { forms_polygon, is_corner, is_edge, is_polygon, steps_inside }
 import ./fence { Fence, all_admit, gap, implied_limit, keeps_to, reaches, slope_limit }
 import ./formula { Candidate, Sample }
 import ./fraction { Fraction, Interval, Limit, Positive, Side, product_sign }
+import ./printed { find_rivals }
 import ./rounding { Style }
 
 // `fences` are the polygon's edges, in order around it: the low ones by their raw values, and then
@@ -240,6 +241,9 @@ pub fn intersect(style: Style, samples: [Sample]) -> Intersection {
     every sample in samples { sample.raw == samples[0].raw }
   }
 
+  // Both readings of a tie are within half-either's fences, but one raw value can't have both.
+  if style is :half_either and find_rivals(samples) is some((a, b)) { return :conflict([a, b]) }
+
   proof one_reading_fits(style, samples)
   first = samples.first() else return :unbounded
   other = samples.first_where(sample => sample.raw != first.raw) else {
@@ -252,7 +256,7 @@ pub fn intersect(style: Style, samples: [Sample]) -> Intersection {
   for at, sample in samples {
     invariant region.comes_from(style, samples)
     invariant every formula: Candidate {
-      if region.admits(formula) { formula.fits(style, samples[..at]) }
+      if region.admits(formula) { formula.prints_each(style, samples[..at]) }
     }
 
     if region.narrow(sample) is some((a, b)) { return :conflict([a, b, sample]) }

@@ -8,17 +8,46 @@ pub table Style | label: Str    | mode: Round {
   toward_zero   | "toward-zero" | :down
   floor         | "floor"       | :floor
   ceiling       | "ceiling"     | :ceiling
+  half_either   | "half-either" | :half_even
 }
 
-// Whether this style rounds top / bottom to `reading`. `bottom` is positive.
+// Returns the styles to try when --rounding has named these.
+pub fn styles_to_try(named: [Style]) -> List<Style> {
+  Style.all.filter(style => if named.is_empty() {
+    style is not :half_either
+  } else {
+    named.has(style)
+  })
+}
+
+// Whether this style can round top / bottom to `reading`. `bottom` is positive. Only half-either
+// ever has two such readings, at a tie.
 pub spec fn Style.rounds(self, top: Int, bottom: Int, reading: Int) -> Bool {
-  big.is_rounded_quotient(reading, top, bottom, @mode)
+  if self is :half_either {
+    -bottom <= 2 * (top - reading * bottom) <= bottom
+  } else {
+    big.is_rounded_quotient(reading, top, bottom, @mode)
+  }
 }
 
+// In half-either, this sends a tie to the even digit.
 pub fn Style.round(self, value: Fraction) -> Integer {
   claim @rounds(value.top.value(), value.bottom.value(), result.value())
 
-  value.top.div_rounded(value.bottom, @mode) else panic("a fraction's bottom is positive")
+  round_by(@mode, value)
+}
+
+pub fn Style.can_round(self, value: Fraction, reading: Integer) -> Bool {
+  claim if result {
+    @rounds(value.top.value(), value.bottom.value(), reading.value())
+  }
+
+  if self is not :half_either { return @round(value) == reading }
+  round_by(:half_up, value) == reading or round_by(:half_down, value) == reading
+}
+
+fn round_by(mode: Round, value: Fraction) -> Integer {
+  value.top.div_rounded(value.bottom, mode) else panic("a fraction's bottom is positive")
 }
 
 // How far from a reading the values that round to it extend on one side, in halves.
@@ -29,6 +58,7 @@ fn Style.reach(self, reading: Integer, side: Side) -> Reach {
   is_one_sided = match self {
     :half_away => return Reach { halves: 1, is_open: not faces_zero }
     :half_even => return Reach { halves: 1, is_open: reading.magnitude.is_odd() }
+    :half_either => return Reach { halves: 1, is_open: false }
     :toward_zero => faces_zero
     :floor => side is :low
     :ceiling => side is :high
@@ -63,12 +93,15 @@ pub spec fn Style.allows(self, reading: Integer, side: Side, top: Int, bottom: I
 }
 
 // Whether the limit's own value rounds to `reading`, or if it's open, the values just inside it do.
+// At a tie that can go either way, it has to be the outer reading.
 pub spec fn Style.starts_with(self, limit: Limit, side: Side, reading: Integer) -> Bool {
   (top, bottom) = (limit.value.top.value(), limit.value.bottom.value())
   if limit.is_open {
     @margin(reading, side, top, bottom) >= 0 and @margin(reading, side.opposite(), top, bottom) > 0
   } else {
-    @allows(reading, :low, top, bottom) and @allows(reading, :high, top, bottom)
+    @allows(reading, :low, top, bottom)
+      and @allows(reading, :high, top, bottom)
+      and (self is not :half_either or @margin(reading, side, top, bottom) > 0)
   }
 }
 
@@ -79,6 +112,13 @@ pub fn Style.first_reading(self, limit: Limit, side: Side) -> Integer {
   nearest = @round(limit.value)
   spec (top, bottom) = (limit.value.top.value(), limit.value.bottom.value())
   proof limits_are_exact(self, nearest, top, bottom)
+
+  // A closed limit may be a tie that went inward, and could have gone outward.
+  if self is :half_either
+      and not limit.is_open
+      and limit.value.compare(@limit(nearest, side).value) == 0 {
+    return nearest.add_int(if side is :low { -1 } else { 1 })
+  }
 
   // An open limit may be the very last value that rounds to `nearest`, which nothing then prints.
   is_last = limit.paired_with(side, @limit(nearest, side.opposite())).is_empty()

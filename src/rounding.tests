@@ -11,6 +11,14 @@ test "each style rounds as its name says" {
   expect rounded(:toward_zero) == "-2 -1 0 0 0 0 1 2 3"
   expect rounded(:floor) == "-3 -2 -1 -1 0 0 1 2 3"
   expect rounded(:ceiling) == "-2 -1 0 0 1 1 2 3 3"
+  expect rounded(:half_either) == rounded(:half_even)
+}
+
+test "half-either can round a tie both ways, and anything else only to the nearest" {
+  quarters = each(-12..=12)
+  reading = each(-4..=4)
+  expect Style.half_either.can_round(Fraction.of(quarters, 4), Integer.from_int(reading))
+    == ((quarters - 4 * reading).abs() <= 2)
 }
 
 test "rounding toward zero gives 0 for twice as many values as any other reading" {
