@@ -45,10 +45,10 @@ fn name_of(file: cli.FileOrDash) -> Str {
   if file.file() is none { "standard input" } else { file.text() }
 }
 
-fn recover_from(file: cli.FileOrDash, styles: [Style]) -> Recovery {
+fn recover_from(file: cli.FileOrDash, named: [Style]) -> Recovery {
   var sheet = Sheet {}
   read_lines(file, (line, bytes) => sheet.add_line(line, bytes))
-  recover(styles, sheet.samples, sheet.places) catch TooFewSamples(_) {
+  recover(styles_to_try(named), sheet.samples, sheet.places) catch TooFewSamples(_) {
     fail Failure.bad_input(
       "{name_of(file)}: samples of at least two different raw values are needed"
     )
@@ -64,18 +64,18 @@ fn read_values(file: cli.FileOrDash) -> List<Integer> {
   values
 }
 
-fn require_a_fit(recovery: Recovery) {
-  if recovery.best() is none { fail Failure.conflict(report.conflict_text(recovery)) }
+fn require_a_fit(recovery: Recovery, named: [Style]) {
+  if recovery.best() is none { fail Failure.conflict(report.conflict_text(recovery, named)) }
 }
 
 fn write_failure(error: io.Error) -> Failure {
   :write_failed("the output is incomplete: {error.text()}")
 }
 
-fn run_fit(samples: cli.FileOrDash, styles: [Style]) {
-  recovery = recover_from(samples, styles)
+fn run_fit(samples: cli.FileOrDash, named: [Style]) {
+  recovery = recover_from(samples, named)
   io.with_stdout(add => add(report.formulas_text(recovery))) catch e { fail write_failure(e) }
-  require_a_fit(recovery)
+  require_a_fit(recovery, named)
 }
 
 // Whether two names lead to one file or pipe, as - and /dev/stdin do.
@@ -86,14 +86,14 @@ fn is_same_input(a: cli.FileOrDash, b: cli.FileOrDash) -> Bool {
   }
 }
 
-fn run_convert(samples: cli.FileOrDash, values: cli.FileOrDash, styles: [Style]) {
+fn run_convert(samples: cli.FileOrDash, values: cli.FileOrDash, named: [Style]) {
   // The samples would use up a pipe, which would then pass for an empty file of values.
   if is_same_input(samples, values) {
     fail Failure.bad_input("SAMPLES and VALUES can't be the same file, or both be standard input")
   }
 
-  recovery = recover_from(samples, styles)
-  require_a_fit(recovery)
+  recovery = recover_from(samples, named)
+  require_a_fit(recovery, named)
 
   // Every value is read first, so that a bad line can't leave output that looks complete.
   raws = read_values(values)
@@ -108,10 +108,9 @@ fn run_convert(samples: cli.FileOrDash, values: cli.FileOrDash, styles: [Style])
 }
 
 fn run(options: Options) {
-  styles = styles_to_try(options.rounding)
   match options.command {
-    :fit(samples) => run_fit(samples, styles)
-    :convert(samples, values) => run_convert(samples, values, styles)
+    :fit(samples) => run_fit(samples, options.rounding)
+    :convert(samples, values) => run_convert(samples, values, options.rounding)
   }
 }
 

@@ -280,3 +280,23 @@ test "half-either's row comes last, and both readings of one tie conflict" with 
       == CommandResult { exit_code: 1, stdout, stderr }
   })
 }
+
+test "both commands suggest half-either if no style is named and only it fits" with scenarios {
+  hint = "if the lost program used floating point, try --rounding half-either, which fits\n"
+  five = "-r half-away -r half-even -r toward-zero -r floor -r ceiling"
+  with_tool(() => {
+    command = each("fit floats", "convert floats -")
+    named = run_command("{command} {five}", input: "200\n")
+    expect named.exit_code == 1 and not named.stderr.contains("half-either")
+    expect run_command(command, input: "200\n")
+      == CommandResult { exit_code: 1, stdout: named.stdout, stderr: named.stderr + hint }
+  })
+}
+
+test "half-either isn't suggested if it wouldn't fit, or another style does" with scenarios {
+  with_tool(() => {
+    result = run_command("fit -", input: floats + each("145 7.3", "600 31.0"))
+    expect result.exit_code == 1 and not result.stderr.contains("half-either")
+    expect run_command("fit -", input: floats.replace("7.2", "7.3")).stderr == ""
+  })
+}

@@ -7,6 +7,8 @@ import ./formula { Formula, Sample }
 import ./fraction { Fraction, Interval, Limit }
 import ./reading { format_reading }
 import ./recovery { Recovery }
+import ./rounding { Style }
+import ./spare { nothing_fits, something_fits }
 
 fn formula_text(formula: Formula) -> Text {
   spec add = formula.add.value()
@@ -75,14 +77,30 @@ fn conflict_line(recovery: Recovery, sample: Sample) -> Text {
   if is_suspect(recovery, sample) { text + suspect_note } else { text }
 }
 
+const floating_point_hint =
+  "\nif the lost program used floating point, try --rounding half-either, which fits"
+
+fn hint(named: [Style], samples: [Sample]) -> Str {
+  spec is_due = named.is_empty() and something_fits([:half_either], samples)
+
+  claim result == if is_due { floating_point_hint } else { "" }
+
+  if named.is_empty() and not nothing_fits([:half_either], samples) {
+    floating_point_hint
+  } else {
+    ""
+  }
+}
+
 // Returns the message for when nothing fits, with a line for each sample that's in conflict.
-pub fn conflict_text(recovery: Recovery) -> Text {
+// `named` has the styles that --rounding named.
+pub fn conflict_text(recovery: Recovery, named: [Style]) -> Text {
   var text = "no formula fits, because these samples conflict:"
   for sample in conflicting_group(recovery).sorted_by(sample => sample.line) {
     text.add(conflict_line(recovery, sample))
   }
 
-  text
+  text + hint(named, recovery.samples)
 }
 
 pub const conversions_header = "raw,reading,status,lowest,highest\n"
