@@ -17,6 +17,12 @@ STYLES = {
     "floor": math.floor,
     "ceiling": math.ceil,
 }
+EITHER = "half-either"
+HINT = "if the lost program used floating point, try --rounding half-either, which fits"
+
+
+def tried(named):
+    return [style for style in [*STYLES, EITHER] if style in (named or STYLES)]
 
 
 def show(digits, places):
@@ -24,14 +30,20 @@ def show(digits, places):
     return ("-" if digits < 0 else "") + (f"{text[:-places]}.{text[-places:]}" if places else text)
 
 
-def digits_of(formula, style, places, raw):
+def digits_of(formula, style, places, raw, samples=()):
+    """In half-either, a tie goes as it did in the samples, or else to the even digit."""
     multiply, add, divide = formula
-    return STYLES[style](Fraction((raw * multiply + add) * 10**places, divide))
+    value = Fraction((raw * multiply + add) * 10**places, divide)
+    if style != EITHER:
+        return STYLES[style](value)
+    return dict(samples).get(raw, round(value)) if value.denominator == 2 else round(value)
 
 
 @functools.cache
 def bound(style, digits, step):
     """Returns one end of the values that round to `digits`, and whether it's left out."""
+    if style == EITHER:
+        return digits + step * HALF, False
     end = Fraction(digits)
     while STYLES[style](end + Fraction(step, 4)) == digits:
         end += Fraction(step, 2)
@@ -94,8 +106,9 @@ def expected_row(style, samples, places):
     ]
 
 
-def run(*arguments):
-    return subprocess.run([os.environ["PROGRAM"], *arguments], capture_output=True, text=True)
+def run(named, *arguments):
+    command = [os.environ["PROGRAM"], *arguments, *(f"--rounding={style}" for style in named)]
+    return subprocess.run(command, capture_output=True, text=True)
 
 
 def write_samples(samples, places):
@@ -103,25 +116,25 @@ def write_samples(samples, places):
         file.writelines(f"{raw} {show(digits, places)}\n" for raw, digits in samples)
 
 
-def offers():
-    result = run("fit", "samples")
+def offers(named=()):
+    result = run(named, "fit", "samples")
     assert result.returncode == 0, result.stderr
     rows = re.findall(r"^(\S+) +\(raw \* (-?\d+) ([-+]) (\d+)\) / (\d+)", result.stdout, re.M)
     return {style: (int(m), int(sign + a), int(d)) for style, m, sign, a, d in rows}
 
 
-def conversions(raws):
+def conversions(raws, named=()):
     with open("values", "w") as file:
         file.writelines(f"{raw}\n" for raw in raws)
-    result = run("convert", "samples", "values")
+    result = run(named, "convert", "samples", "values")
     assert result.returncode == 0, result.stderr
     rows = [row.replace(".", "").split(",") for row in result.stdout.splitlines()[1:]]
     assert [int(row[0]) for row in rows] == list(raws)
     return [(int(reading), status, int(low), int(high)) for _, reading, status, low, high in rows]
 
 
-def named_lines():
-    result = run("fit", "samples")
+def named_lines(named=()):
+    result = run(named, "fit", "samples")
     assert result.returncode == 1, result.stderr
     return [int(line) for line in re.findall(r"^  line (\d+):", result.stderr, re.M)]
 
@@ -138,11 +151,11 @@ def check_conflict(styles, samples, lines):
         assert any(fits(style, without(group, line)) for style in styles), samples
 
 
-def check_fit(samples, places):
+def check_fit(samples, places, named):
     """Checks each row of the table, and each line of the message if nothing fits."""
-    result = run("fit", "samples")
+    result, styles = run(named, "fit", "samples"), tried(named)
     rows = [re.split("  +", row) for row in result.stdout.splitlines()[3:]]
-    assert [row[0] for row in rows] == list(STYLES), (samples, result.stderr)
+    assert [row[0] for row in rows] == styles, (samples, result.stderr)
     for style, formula, detail in rows:
         if fits(style, samples):
             assert [formula, detail] == expected_row(style, samples, places), (samples, style)
@@ -150,15 +163,17 @@ def check_fit(samples, places):
             assert formula == "none", (samples, style)
             check_conflict([style], samples, [int(line) for line in re.findall(r"\d+", detail)])
 
-    if any(fits(style, samples) for style in STYLES):
+    if any(fits(style, samples) for style in styles):
         assert (result.returncode, result.stderr) == (0, ""), samples
         return
 
-    lines = named_lines()
-    check_conflict(STYLES, samples, lines)
+    lines = named_lines(named)
+    check_conflict(styles, samples, lines)
+    hint = [HINT] if not named and fits(EITHER, samples) else []
+    assert result.stderr.splitlines()[1 + len(lines) :] == hint, samples
     for line, text in zip(lines, result.stderr.splitlines()[1:]):
         raw, digits = samples[line - 1]
-        is_suspect = any(fits(style, without(samples, line)) for style in STYLES)
+        is_suspect = any(fits(style, without(samples, line)) for style in styles)
         note = "  (all the others fit without this one)" if is_suspect else ""
         assert text == f"  line {line}: {raw} {show(digits, places)}{note}", samples
 
@@ -193,23 +208,33 @@ def draw_bowed(rng):
     return samples, rng.randint(0, 1), count * step
 
 
-def check_small_case(rng, draw):
+def draw_ties(rng):
+    """Many ties, each sent its own way, even where a raw value is repeated."""
+    multiply, add, divide = rng.randint(-5, 5), rng.randint(-4, 4), rng.choice([2, 2, 4, 6])
+    raws = rng.sample(range(-8, 9), rng.randint(2, 9)) + rng.choices(range(-8, 9), k=2)
+    values = [Fraction(raw * multiply + add, divide) for raw in raws]
+    digits = [rng.choice([math.floor(value + HALF), math.ceil(value - HALF)]) for value in values]
+    return list(zip(raws, digits)), rng.randint(0, 1), 8
+
+
+def check_small_case(rng, draw, named=()):
     samples, places, size = draw(rng)
     write_samples(samples, places)
-    check_fit(samples, places)
-    fitting = [style for style in STYLES if fits(style, samples)]
+    check_fit(samples, places, named)
+    fitting = [style for style in tried(named) if fits(style, samples)]
     if not fitting:
         return
 
-    offered = offers()
+    offered = offers(named)
     assert list(offered) == fitting, samples
     for style, offer in offered.items():
-        assert all(digits_of(offer, style, places, raw) == digits for raw, digits in samples), samples
+        for raw, digits in samples:
+            assert digits_of(offer, style, places, raw, samples) == digits, samples
 
     best = min(offered, key=lambda style: offered[style][2])
     queries = [samples[0][0], rng.randint(-size, size), rng.randint(-3 * size, 3 * size)]
-    for raw, (reading, status, low, high) in zip(queries, conversions(queries)):
-        assert reading == digits_of(offered[best], best, places, raw), (samples, raw)
+    for raw, (reading, status, low, high) in zip(queries, conversions(queries, named)):
+        assert reading == digits_of(offered[best], best, places, raw, samples), (samples, raw)
         assert status == ("certain" if low == high else "uncertain"), (samples, raw)
         for digits in {low - 1, low, high, high + 1}:
             is_possible = any(fits(style, samples + [(raw, digits)]) for style in fitting)
@@ -232,6 +257,16 @@ def check_large_case(rng):
     assert len(lines) == 3 and len(samples) - 1 in lines, lines
 
 
+def check_floating_point(rng, count, size):
+    """Whatever the ticket's program printed, in real floating point, has to be in the range."""
+    printed = [int(f"{raw * 0.05:.1f}".replace(".", "")) for raw in range(size)]
+    samples = {raw: printed[raw] for raw in rng.sample(range(size), count)}
+    write_samples(samples.items(), 1)
+    for raw, (_, status, low, high) in enumerate(conversions(range(size), [EITHER])):
+        assert low <= printed[raw] <= high, raw
+        assert status == "certain" or raw not in samples, raw
+
+
 def check_long_numbers():
     """Each line is longer than one read, and each number longer than a parser's default limit."""
     raw = 10**70_000 + 7
@@ -251,3 +286,10 @@ if __name__ == "__main__":
     for _ in range(60):
         check_small_case(rng, draw_bowed)
     check_long_numbers()
+    for _ in range(100):
+        check_small_case(rng, draw_ties)
+    for draw in [draw_ties, draw_ties, draw_scattered, draw_crowded, draw_bowed] * 60:
+        check_small_case(rng, draw, [EITHER, *rng.sample(list(STYLES), rng.choice([0, 0, 1, 5]))])
+    for count in [10, 40] * 20:
+        check_floating_point(rng, count, 1024)
+    check_floating_point(rng, 100_000, 200_000)
