@@ -40,6 +40,19 @@ pub fn convert(recovery: Recovery, raw: Integer) -> Conversion {
   claim recovery.best() is some((style, best))
     and best.in_digits(recovery.scale).prints(style, raw, result.reading)
 
+  // A sample's raw value gets the reading that was printed for it, and no other.
+  claim every sample in recovery.samples {
+    if sample.raw == raw {
+      result.is_certain() and result.reading.value() == sample.reading.value()
+    }
+  }
+
+  // Elsewhere, a tie in half-either's formula goes to the even digit.
+  claim if recovery.best() is some((:half_either, best))
+      and every sample in recovery.samples { sample.raw != raw } {
+    best.in_digits(recovery.scale).prints(:half_even, raw, result.reading)
+  }
+
   (style, formula) = recovery.best() else panic("something fits")
   if recovery.by_raw.get(raw) is some(sample) {
     return Conversion { reading: sample.reading, lowest: sample.reading, highest: sample.reading }
@@ -62,6 +75,8 @@ pub fn convert(recovery: Recovery, raw: Integer) -> Conversion {
     if highest.compare(conversion.highest) > 0 { conversion.highest = highest }
   }
 
+  proof only_its_reading_is_possible(recovery, raw, conversion.lowest)
+  proof only_its_reading_is_possible(recovery, raw, conversion.highest)
   conversion
 }
 
@@ -82,6 +97,14 @@ pub spec fn is_possible(recovery: Recovery, raw: Integer, reading: Integer) -> B
     any formula: Candidate {
       formula.also_prints(attempt.style, recovery.samples, raw, reading)
     }
+  }
+}
+
+proof fn only_its_reading_is_possible(recovery: Recovery, raw: Integer, reading: Integer) {
+  require is_possible(recovery, raw, reading)
+
+  claim every sample in recovery.samples {
+    if sample.raw == raw { sample.reading.value() == reading.value() }
   }
 }
 

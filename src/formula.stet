@@ -96,6 +96,7 @@ pub fn Formula.value_at(self, raw: Integer) -> Fraction {
 
 pub fn Formula.reading(self, style: Style, raw: Integer) -> Integer {
   claim @candidate().prints(style, raw, result)
+  claim if style is :half_either { @candidate().prints(:half_even, raw, result) }
 
   style.round(@value_at(raw))
 }

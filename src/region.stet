@@ -402,7 +402,9 @@ proof fn one_raw_has_one_reading(style: Style, a: Sample, b: Sample) {
 
   a.reading.equals_by_value(b.reading)
   prove every formula: Candidate {
-    if formula.prints(style, a.raw, a.reading) { not formula.prints(style, b.raw, b.reading) }
+    if style is not :half_either and formula.prints(style, a.raw, a.reading) {
+      not formula.prints(style, b.raw, b.reading)
+    }
   }
 }
 

@@ -30,9 +30,11 @@ pub spec fn Style.rounds(self, top: Int, bottom: Int, reading: Int) -> Bool {
   }
 }
 
-// In half-either, this sends a tie to the even digit.
 pub fn Style.round(self, value: Fraction) -> Integer {
   claim @rounds(value.top.value(), value.bottom.value(), result.value())
+  claim if self is :half_either {
+    Style.half_even.rounds(value.top.value(), value.bottom.value(), result.value())
+  }
 
   round_by(@mode, value)
 }
