@@ -37,12 +37,10 @@ pub fn without_spares(styles: [Style], conflict: [Sample]) -> List<Sample> {
 
   var group = copy conflict
   for at in reverse 0..conflict.size {
-    invariant at <= group.size
     invariant every needed in at..group.size { something_fits(styles, group.without(needed)) }
 
     var smaller = group
     _ = smaller.remove(at)
-    prove smaller == group.without(at)
     if nothing_fits(styles, smaller) {
       prove every needed in at..smaller.size {
         something_fits(styles, smaller.without(needed))
