@@ -42,6 +42,24 @@ all agree. It takes for granted that the lost program had such a formula. If it 
 two roundings, another style of rounding or floating-point error, a few samples may still fit, and a
 certain value can then differ from what it printed.
 
+## If the lost program used floating point
+Such a program's ties can go both ways: `raw * 0.05`, printed to one place, gives 6.5 for 129 but
+7.2 for 145. Correct samples then often conflict, or they fit and a wrong value is marked certain.
+So if it may have used floating point, add `--rounding half-either`, even if other styles fit. This
+style is tried only when it's named, alone or with others. It rounds to the nearest, and lets an
+exact tie go up or down, separately for each raw value.
+
+    $ printf '%s\n' '129 6.5' '145 7.2' '241 12.1' '275 13.8' '522 26.1' > floats.txt
+    $ printf '%s\n' 145 147 200 | unscale convert --rounding half-either floats.txt -
+    raw,reading,status,lowest,highest
+    145,7.2,certain,7.2,7.2
+    147,7.4,uncertain,7.3,7.4
+    200,10.0,certain,10.0,10.0
+
+A raw value that's among the samples gives its sample's reading, and two different readings of it
+conflict. At any other tie, the range covers both sides, and this style's formula gives the even
+digit. The style covers exact ties, and not errors that are large enough to move other values.
+
 ## When nothing fits
 
     $ sed 's/24.9/29.4/' oven.txt | unscale fit - > /dev/null
@@ -51,6 +69,7 @@ certain value can then differ from what it printed.
       line 4: 519 29.4  (all the others fit without this one)
 
 Check those lines against the printout, and correct the wrong one or put `#` and a space before it.
+If you named no style, and half-either would fit, the message ends by saying so.
 
 The exit code is 0 if a formula fits, 1 if none does, 2 for input or options that can't be used, and
 3 if the output couldn't be written. A million values take about 3 seconds, and a million samples 6.
@@ -58,16 +77,18 @@ The exit code is 0 if a formula fits, 1 if none does, 2 for input or options tha
 ## What's proved and what's tested
 The proofs cover samples and formulas of any size, in runs that reach an answer. A formula "fits" if
 it gives every sample's reading when it's worked out exactly and rounded once, in a style that was
-tried. Nothing is proved about a lost program that worked another way.
+tried. In half-either, a tie may go either way, but one raw value has one reading. Nothing is proved
+about a lost program that worked another way.
 
 Proved:
 - Every formula that fits gives a reading from `lowest` to `highest`. If a value is certain, they
-  all give exactly `reading`.
+  all give exactly `reading`. In half-either, that's whichever way the ties with no sample go.
 - No formula fits a group that's said to conflict. In the table, that's in the row's style, and on
   standard error it's in any style tried. The group has only your samples, at most three per style.
 - Every slope that fits is in the range, and none has a smaller denominator than the offer's slope.
-- A line is passed over only if it's blank or a comment. Any other gives exactly the numbers that
-  are written on it, or is refused, and a well-formed line is never refused.
+- A line is passed over only if it's blank or a comment, which starts at a `#` that stands alone.
+  Any other gives exactly the numbers that are written on it, or is refused, and a well-formed line
+  is never refused. One with a CR inside it, a NEL, U+2028 or U+2029 is refused, even in a comment.
 - A reading is written with exactly its digits and places, and reads back the same. The text of a
   formula has its three numbers, and a CSV row has the right numbers and status in its columns.
 
@@ -80,18 +101,22 @@ than give that answer:
 Proved to follow from those two checks:
 - `reading` comes from an offered formula with the smallest divisor, so from one that fits.
 - Some fitting formula gives `lowest`, and some gives `highest`. So a value is uncertain only if two
-  formulas that fit disagree on it.
+  formulas that fit disagree on it, or one of half-either's has a tie there.
+- A sample's raw value converts to its reading, certain. At any other, if `reading` comes from
+  half-either's formula, a tie goes to the even digit.
 - Every slope in the range fits.
 - No conflict has a spare sample, in the table or on standard error: without any one of its samples,
   a formula fits the rest of the group.
 - A sample in the message has the note "all the others fit without this one" exactly when they do,
   in some style that was tried.
+- The line that suggests half-either is produced exactly when no style was named and it fits. Adding
+  it to the conflict message, and nowhere else, is only tested.
 
 Only tested, mostly against two slow models, one of them in Python:
 - That it reaches an answer in good time, with no failed check, no crash and no endless loop.
 - Reading the options, refusing one input as both files, splitting a file into numbered lines, and
   passing on each line and each value in order. The proofs begin with one line's bytes.
-- That each style's name goes with the right way of rounding.
+- That each style's name goes with the right way of rounding, and which styles are tried.
 - That the number to add is the simplest, and how ties between slopes or divisors are settled.
 - Writing the ranges of slopes, the line numbers and the samples in a conflict, putting the table
-  and the messages together, and the exit codes.
+  and the messages together, which message a malformed line gets, and the exit codes.
