@@ -1,21 +1,26 @@
 # Notes
 
 ## Open questions about the spec
-- **Does a form feed or a vertical tab end a comment?** They aren't taken for line endings, so a
-  comment runs past them to the LF. Refusing them would also refuse a page break in a comment.
+- **With `--misprints`, is a file of one raw value with two readings refused with 2?** The ticket
+  says that a file with fewer than two raw values is "still" refused with 2, but this one has always
+  been a conflict, with 1. It stays one, and its message ends as "When it can't help" says.
 
 ## Rules that must always hold
-1. A formula that I'm offered reproduces every one of my samples, digit for digit. In half-either, a
+1. A formula that I'm offered reproduces every accepted sample, digit for digit. In half-either, a
    sample's tie goes the way that it was printed.
-2. A value is marked certain only if every formula that fits my samples, in any style tried, gives
-   that reading. In half-either, that's whichever way the ties that I have no sample for go. If it's
-   uncertain, every such formula gives a reading in the range that I'm shown, and the reading and
-   both ends of the range each come from one of them.
+2. A value is marked certain only if every formula that fits the accepted samples, in any style
+   tried, gives that reading. That's whichever smallest choice holds the real typos, and in
+   half-either, whichever way the ties that I have no sample for go. If it's uncertain, every such
+   formula gives a reading in the range that I'm shown, and the reading and both ends of the range
+   each come from one of them.
 3. I'm told that samples conflict only if no formula fits them, and the group that's named is small,
    with no sample to spare. I'm told that all the others fit without a sample only if they do.
 4. The slope that I'm offered is the simplest one that fits, and the range has just those that fit.
 5. No line of my files is skipped or misread silently, unless it's blank or a comment, which starts
    at a `#` that stands alone. No number is too large to be exact.
+6. Samples are set aside only if I ask, by `--misprints`. They are exactly those in any smallest
+   choice, and I'm told of every line. A choice is a set of samples without which a formula fits the
+   rest, in some style tried. Lines with the same raw value and reading are one sample.
 
 ## Other rules
 - Samples need at least two different raw values, or the file is refused. Two different readings of
@@ -24,13 +29,18 @@
   nearest, and an exact tie may go up or down, separately for each raw value.
 - With half-either, a sample's raw value converts to its reading, certain. At any other, the range
   covers both sides of a tie, and if `reading` is from this style's formula, it's the even digit.
-- The conflict message ends by suggesting half-either just when no style was named and it would fit.
+- Without `--misprints`, the conflict message ends by suggesting half-either just when no style was
+  named and it would fit.
 - "All the others fit without this one" leaves out one line, so a misprint that's on two lines
   doesn't get that note.
-- Every well-formed sample is accepted. A malformed line stops the run, and is never left out.
+- Every well-formed sample is accepted, unless `--misprints` sets it aside. A malformed line stops
+  the run, and is never left out.
+- The lines that were set aside are listed before the answer is written, so that `| head` can't lose
+  them. `convert` doesn't list them if it refuses the file of values.
 - Lines end in LF or CR LF. A CR inside a line is refused, even in a comment, and so is any NEL
   (U+0085), line separator (U+2028) or paragraph separator (U+2029). That message comes before the
-  one about a `#`, as does the one for text that isn't UTF-8.
+  one about a `#`, as does the one for text that isn't UTF-8. A form feed or a vertical tab doesn't
+  end a line or a comment.
 - A reading may be written as `.5`, `5.` or `+007`. Exponents, units, thousands separators and
   decimal commas aren't understood, and a line that has a comma is split there.
 - `-0.0` is read as 0.0, and zero is printed with no sign. A file's last line needs no ending.
