@@ -82,6 +82,21 @@ pub fn model_slope_fits(style: Style, pairs: [(Int, Int)], top: Int, bottom: Int
   slope_bounds(style, pairs).all(b => is_within(4 * top * b.run, b.rise * bottom, b.is_open))
 }
 
+// Tries every set of different pairs, and returns the smallest without which the rest fit.
+pub fn model_choices(styles: [Style], pairs: [(Int, Int)]) -> List<List<(Int, Int)>> {
+  var sets: List<List<(Int, Int)>> = [[]]
+  for pair in Set.of(pairs).keys().sorted() { sets.append(sets.map(set => set + [pair])) }
+  for size in 0..=pairs.size {
+    choices = sets.filter(set => {
+      set.size == size and styles.any(style => model_fits(style, pairs.filter(p => not set.has(p))))
+    })
+
+    if not choices.is_empty() { return choices }
+  }
+
+  panic("anything fits no samples")
+}
+
 // Samples that one formula printed, except that each slip adds 1 to a reading or takes 1 from it.
 pub data Printout {
   style: Style,
