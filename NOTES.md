@@ -36,7 +36,8 @@
 - Every well-formed sample is accepted, unless `--misprints` sets it aside. A malformed line stops
   the run, and is never left out.
 - The lines that were set aside are listed before the answer is written, so that `| head` can't lose
-  them. `convert` doesn't list them if it refuses the file of values.
+  them. `convert` doesn't list them if it refuses the file of values. If the list can't be written,
+  there's no answer, and the exit code is 3.
 - Lines end in LF or CR LF. A CR inside a line is refused, even in a comment, and so is any NEL
   (U+0085), line separator (U+2028) or paragraph separator (U+2029). That message comes before the
   one about a `#`, as does the one for text that isn't UTF-8. A form feed or a vertical tab doesn't

@@ -5,15 +5,17 @@ import io
 import system
 import ./conversion { convert }
 import ./input { BadLine, Sheet, parse_value }
-import ./recovery { Recovery, TooFewSamples, recover }
+import ./misprint { Allowance, Finding, examine }
+import ./recovery { TooFewSamples }
 import ./report
-import ./rounding { Style, styles_to_try }
+import ./rounding { Style }
 
 // Recovers the formula behind a lost program's readings. Each line of SAMPLES has a raw whole
 // number and the reading that was printed for it, as in "512 25.0". Either file may be -,
 // for standard input.
 data Options {
   rounding: List<Style>,  // try only this rounding style, and half-either only if it's named
+  misprints: Allowance?,  // if samples conflict, allow for up to N wrong ones, and set them aside
   command: Command,
 }
 
@@ -22,7 +24,9 @@ type Command =
   // convert one raw value per line, to CSV
   | convert(samples: cli.FileOrDash, values: cli.FileOrDash)
 
-Options is cli.Cli { rounding as "-r --rounding", command as "COMMAND" }
+Options is cli.Cli {
+  rounding as "-r --rounding", misprints as "--misprints N", command as "COMMAND"
+}
 
 // Each holds the message for the user.
 type Failure = conflict(Text) | bad_input(Text) | write_failed(Text)
@@ -45,10 +49,10 @@ fn name_of(file: cli.FileOrDash) -> Str {
   if file.file() is none { "standard input" } else { file.text() }
 }
 
-fn recover_from(file: cli.FileOrDash, named: [Style]) -> Recovery {
+fn recover_from(file: cli.FileOrDash, options: Options) -> Finding {
   var sheet = Sheet {}
   read_lines(file, (line, bytes) => sheet.add_line(line, bytes))
-  recover(styles_to_try(named), sheet.samples, sheet.places) catch TooFewSamples(_) {
+  examine(options.rounding, sheet.samples, sheet.places, options.misprints) catch TooFewSamples(_) {
     fail Failure.bad_input(
       "{name_of(file)}: samples of at least two different raw values are needed"
     )
@@ -64,18 +68,28 @@ fn read_values(file: cli.FileOrDash) -> List<Integer> {
   values
 }
 
-fn require_a_fit(recovery: Recovery, named: [Style]) {
-  if recovery.best() is none { fail Failure.conflict(report.conflict_text(recovery, named)) }
+fn require_a_fit(finding: Finding, named: [Style]) {
+  if finding.recovery.best() is none { fail Failure.conflict(report.conflict_text(finding, named)) }
+}
+
+// This comes before the answer, which isn't given unless the user has been told what it leaves out.
+fn list_set_aside(finding: Finding) {
+  if finding.set_aside.is_empty() { return }
+  if Stderr.write("unscale: {report.set_aside_text(finding)}\n") is not :done {
+    fail Failure.write_failed("the samples that were set aside couldn't be listed")
+  }
 }
 
 fn write_failure(error: io.Error) -> Failure {
   :write_failed("the output is incomplete: {error.text()}")
 }
 
-fn run_fit(samples: cli.FileOrDash, named: [Style]) {
-  recovery = recover_from(samples, named)
+fn run_fit(samples: cli.FileOrDash, options: Options) {
+  finding = recover_from(samples, options)
+  list_set_aside(finding)
+  recovery = finding.recovery
   io.with_stdout(add => add(report.formulas_text(recovery))) catch e { fail write_failure(e) }
-  require_a_fit(recovery, named)
+  require_a_fit(finding, options.rounding)
 }
 
 // Whether two names lead to one file or pipe, as - and /dev/stdin do.
@@ -86,17 +100,19 @@ fn is_same_input(a: cli.FileOrDash, b: cli.FileOrDash) -> Bool {
   }
 }
 
-fn run_convert(samples: cli.FileOrDash, values: cli.FileOrDash, named: [Style]) {
+fn run_convert(samples: cli.FileOrDash, values: cli.FileOrDash, options: Options) {
   // The samples would use up a pipe, which would then pass for an empty file of values.
   if is_same_input(samples, values) {
     fail Failure.bad_input("SAMPLES and VALUES can't be the same file, or both be standard input")
   }
 
-  recovery = recover_from(samples, named)
-  require_a_fit(recovery, named)
+  finding = recover_from(samples, options)
+  require_a_fit(finding, options.rounding)
 
   // Every value is read first, so that a bad line can't leave output that looks complete.
   raws = read_values(values)
+  list_set_aside(finding)
+  recovery = finding.recovery
   io.with_stdout(add => {
     add(report.conversions_header)
     for raw in raws {
@@ -109,8 +125,8 @@ fn run_convert(samples: cli.FileOrDash, values: cli.FileOrDash, named: [Style]) 
 
 fn run(options: Options) {
   match options.command {
-    :fit(samples) => run_fit(samples, options.rounding)
-    :convert(samples, values) => run_convert(samples, values, options.rounding)
+    :fit(samples) => run_fit(samples, options)
+    :convert(samples, values) => run_convert(samples, values, options)
   }
 }
 

@@ -12,14 +12,14 @@ fn answer(named: [Style], pairs: [(Int, Int)], allowance: Allowance) -> Answer {
   :lines(selection.set_aside.map(reject => (reject.sample.line, reject.is_misprint)))
 }
 
-fn model_answer(named: [Style], pairs: [(Int, Int)], allowance: Int) -> Answer {
+fn model_answer(named: [Style], pairs: [(Int, Int)], allowance: Allowance) -> Answer {
   choices = model_choices(styles_to_try(named), pairs)
   either = model_choices([:half_either], pairs)[0].size
   if named.is_empty() and either <= allowance and either < choices[0].size {
     return :obstacle(:floating_point)
   }
 
-  if choices[0].size > allowance { return :obstacle(:not_enough) }
+  if choices[0].size > allowance { return :obstacle(:not_enough(allowance)) }
   var lines = List<(Int, Bool)>(), raws = Set<Int>()
   for at, pair in pairs {
     count = choices.count(choice => choice.has(pair))
@@ -51,7 +51,7 @@ test "half-either is an obstacle only if it's unnamed, within the allowance and 
   typos = [(400, 290), (300, 10)]
   expect answer([], floats, 1) == :obstacle(:floating_point)
   expect answer([], floats + typos, 2) == :obstacle(:floating_point)
-  expect answer([], floats + typos, 1) == :obstacle(:not_enough)
+  expect answer([], floats + typos, 1) == :obstacle(:not_enough(1))
   expect answer([], floats[2..] + typos, 2) == :lines([(5, true), (6, true)])
   expect answer([:half_away], floats + typos, 3) is :lines(_)
   expect answer([:half_either], floats + typos, 2) == :lines([(7, true), (8, true)])

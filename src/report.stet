@@ -2,9 +2,10 @@
 import big { Integer }
 import unicode
 import ./conflict { conflicting_group, is_suspect, others_fit }
-import ./conversion { Conversion }
+import ./conversion { Conversion, convert }
 import ./formula { Formula, Sample }
 import ./fraction { Fraction, Interval, Limit }
+import ./misprint { Finding, Obstacle, Reject }
 import ./reading { format_reading }
 import ./recovery { Recovery }
 import ./rounding { Style }
@@ -92,15 +93,41 @@ fn hint(named: [Style], samples: [Sample]) -> Str {
   }
 }
 
+fn obstacle_text(obstacle: Obstacle) -> Text {
+  match obstacle {
+    :floating_point => floating_point_hint
+    :not_enough(allowance) => "\n--misprints {allowance} is not enough"
+    :too_few => "\ntoo few samples to tell which are wrong"
+  }
+}
+
 // Returns the message for when nothing fits, with a line for each sample that's in conflict.
 // `named` has the styles that --rounding named.
-pub fn conflict_text(recovery: Recovery, named: [Style]) -> Text {
+pub fn conflict_text(finding: Finding, named: [Style]) -> Text {
+  recovery = finding.recovery
   var text = "no formula fits, because these samples conflict:"
   for sample in conflicting_group(recovery).sorted_by(sample => sample.line) {
     text.add(conflict_line(recovery, sample))
   }
 
+  if finding.obstacle is some(obstacle) { return text + obstacle_text(obstacle) }
   text + hint(named, recovery.samples)
+}
+
+fn reject_line(recovery: Recovery, reject: Reject) -> Text {
+  kind = if reject.is_misprint { "misprint" } else { "doubtful" }
+  conversion = convert(recovery, reject.sample.raw)
+  lowest = format_reading(conversion.lowest, recovery.places)
+  highest = format_reading(conversion.highest, recovery.places)
+  expected = if conversion.is_certain() { lowest } else { "{lowest} to {highest}" }
+  "{sample_text(reject.sample, recovery.places)}  ({kind}, expected {expected})"
+}
+
+// Returns the message that lists each line that was set aside.
+pub fn set_aside_text(finding: Finding) -> Text {
+  var text = "these samples were set aside:"
+  for reject in finding.set_aside { text.add(reject_line(finding.recovery, reject)) }
+  text
 }
 
 pub const conversions_header = "raw,reading,status,lowest,highest\n"

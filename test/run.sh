@@ -40,6 +40,13 @@ test ! -s out
 if [ -w /dev/full ]; then
   expect_exit 3 sh -c '"$PROGRAM" fit samples > /dev/full'
   expect_exit 3 sh -c 'echo 1 | "$PROGRAM" convert samples - > /dev/full'
+
+  # There's no answer without the list of what was set aside.
+  printf '%s\n' '0 0' '10 10' '15 90' '20 20' '30 30' > typo
+  expect_exit 0 "$PROGRAM" fit --misprints 1 typo
+  expect_text err 'line 3: 15 90  (misprint, '
+  expect_exit 3 sh -c '"$PROGRAM" fit --misprints 1 typo 2> /dev/full'
+  test ! -s out
 fi
 
 expect_exit 0 "$PROGRAM" --help
