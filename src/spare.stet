@@ -55,7 +55,7 @@ pub fn without_spares(styles: [Style], conflict: [Sample]) -> List<Sample> {
   group
 }
 
-proof fn fewer_still_fit(styles: [Style], samples: [Sample], fewer: [Sample]) {
+pub proof fn fewer_still_fit(styles: [Style], samples: [Sample], fewer: [Sample]) {
   require something_fits(styles, samples), every sample in fewer { samples.has(sample) }
 
   claim something_fits(styles, fewer)
