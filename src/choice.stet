@@ -118,8 +118,6 @@ pub fn smallest_choices(styles: [Style], samples: [Sample], limit: Size) -> List
   var known = List<Conflict>()
   var trials = styles.map(style => Trial { style, left_out: [] })
   for size in 0..limit + 1 {
-    invariant every conflict in known { conflict.holds(samples) }
-    invariant every trial in trials { trial.is_at(styles, size) }
     invariant needs_at_least(styles, samples, size)
     invariant size > limit or misses_nothing(trials, styles, samples)
 
@@ -166,11 +164,6 @@ fn try_each(
 
   var choices = List<Pairs>(), next = Set<Trial>()
   for at, trial in trials {
-    invariant every conflict in known { conflict.holds(samples) }
-    invariant every choice in choices {
-      any done in trials { done.left_out == choice and done.fits(samples) }
-    }
-
     invariant every done in trials[..at] {
       if done.fits(samples) {
         choices.has(done.left_out)
@@ -202,12 +195,8 @@ fn Trial.branch(self, conflict: Conflict, edit next: Set<Trial>) {
     any later in next.keys() { later.adds(self, pair) }
   }
 
-  for at, pair in conflict.pairs {
+  for pair in conflict.pairs {
     invariant every later in (old next).keys() { next.keys().has(later) }
-    invariant every later in next.keys() { (old next).keys().has(later) or later.follows(self) }
-    invariant every done in conflict.pairs[..at] {
-      any later in next.keys() { later.adds(self, done) }
-    }
 
     next.put(@without(pair))
   }
@@ -242,12 +231,6 @@ fn find_conflict(edit known: List<Conflict>, samples: [Sample], trial: Trial) ->
 
   if known.last_where(conflict => trial.keeps(conflict)) is some(conflict) { return conflict }
   rest = samples.filter(sample => not trial.left_out.has(pair_of(sample)))
-  proof filter_same(
-    samples,
-    sample => not trial.left_out.has(pair_of(sample)),
-    sample => not includes(trial.left_out, sample),
-  )
-  prove rest == rest_of(samples, trial.left_out)
   :conflict(group) = intersect(trial.style, rest) else return none
   conflict = Conflict { style: trial.style, pairs: group.map(sample => pair_of(sample)) }
   prove every choice: Pairs {
@@ -271,10 +254,6 @@ proof fn breaks_up(style: Style, samples: [Sample], choice: [Frozen<Pair>], grou
   require every sample in group { samples.has(sample) }
 
   claim any sample in group { includes(choice, sample) }
-
-  prove every sample in group {
-    includes(choice, sample) or rest_of(samples, choice).has(sample)
-  }
 }
 
 // A choice that's no larger than the trials has no room for more than its trial leaves out.

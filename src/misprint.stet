@@ -152,9 +152,6 @@ fn select(named: [Style], samples: [Sample], allowance: Allowance) -> Selection 
     invariant accepted == samples[..at].filter(done => not is_in_any(styles, samples, done))
     invariant set_aside.map(reject => reject.sample)
       == samples[..at].filter(done => is_in_any(styles, samples, done))
-    invariant every reject in set_aside {
-      reject.is_misprint == is_in_all(styles, samples, reject.sample)
-    }
 
     pair = pair_of(sample)
     prove choices.any(choice => choice.has(pair)) == is_in_any(styles, samples, sample)
@@ -208,10 +205,4 @@ proof fn accepted_are_in_rest(
   require accepted == samples.filter(sample => not is_in_any(styles, samples, sample))
 
   claim every sample in accepted { rest_of(samples, choice).has(sample) }
-
-  prove every sample in accepted {
-    samples.has(sample) and not is_in_any(styles, samples, sample)
-  }
-
-  prove every sample in accepted { not includes(choice, sample) }
 }

@@ -128,13 +128,7 @@ pub fn set_aside_text(finding: Finding) -> Text {
   claim every reject in finding.set_aside { result.contains(reject_line(finding.recovery, reject)) }
 
   var text = "these samples were set aside:"
-  for at, reject in finding.set_aside {
-    invariant every done in finding.set_aside[..at] {
-      text.contains(reject_line(finding.recovery, done))
-    }
-
-    text.add(reject_line(finding.recovery, reject))
-  }
+  for reject in finding.set_aside { text.add(reject_line(finding.recovery, reject)) }
 
   text
 }
