@@ -74,11 +74,43 @@ If you named no style, and half-either would fit, the message ends by saying so.
 The exit code is 0 if a formula fits, 1 if none does, 2 for input or options that can't be used, and
 3 if the output couldn't be written. A million values take about 3 seconds, and a million samples 6.
 
+## Carrying on without the misprints
+Give either command `--misprints N`, from 1 to 10, to allow for up to N wrong samples.
+
+    $ (sed 's/24.9/29.4/' oven.txt; printf '%s\n' '318 -0.3' '318 -0.2') > typos.txt
+    $ printf '%s\n' 519 318 | unscale convert --misprints 2 typos.txt -
+    unscale: these samples were set aside:
+      line 4: 519 29.4  (misprint, expected 24.9)
+      line 7: 318 -0.3  (doubtful, expected -0.3 to -0.2)
+      line 8: 318 -0.2  (doubtful, expected -0.3 to -0.2)
+    raw,reading,status,lowest,highest
+    519,24.9,certain,24.9,24.9
+    318,-0.3,uncertain,-0.3,-0.2
+
+A *choice* is a set of samples without which a formula fits the rest, in some style tried. Lines with
+the same raw value and reading are one sample. Every sample that's in any of the smallest choices is
+set aside, even if that comes to more than N. It's a `misprint` if it's in all of them, and otherwise
+`doubtful`. The list goes to standard error, and `expected` is what the accepted samples give for that
+raw value. Standard output is what it would be if those lines were blank, and the exit code is 0.
+
+**A small typo that still fits goes unnoticed, and `certain` trusts every accepted sample.** The
+smallest choices needn't hold all the real typos, so check the list against the printout.
+
+If the option can't help, nothing is set aside, and the conflict message ends with the first reason
+that applies:
+1. You named no style, and half-either has a choice of N or fewer that's smaller than any other
+   style's. Add `--rounding half-either`, and keep `--misprints`, since there may be typos as well.
+2. Every choice has more than N samples.
+3. The accepted samples wouldn't have two different raw values.
+
+With N as 10, 1,000 samples take a second or so at most. The time grows with the samples, to about 20
+seconds for 100,000 with ten typos.
+
 ## What's proved and what's tested
 The proofs cover samples and formulas of any size, in runs that reach an answer. A formula "fits" if
-it gives every sample's reading when it's worked out exactly and rounded once, in a style that was
-tried. In half-either, a tie may go either way, but one raw value has one reading. Nothing is proved
-about a lost program that worked another way.
+it gives every accepted sample's reading when it's worked out exactly and rounded once, in a style
+that was tried. In half-either, a tie may go either way, but one raw value has one reading. Nothing is
+proved about a lost program that worked another way.
 
 Proved:
 - Every formula that fits gives a reading from `lowest` to `highest`. If a value is certain, they
@@ -109,8 +141,14 @@ Proved to follow from those two checks:
   a formula fits the rest of the group.
 - A sample in the message has the note "all the others fit without this one" exactly when they do,
   in some style that was tried.
-- The line that suggests half-either is produced exactly when no style was named and it fits. Adding
-  it to the conflict message, and nowhere else, is only tested.
+- Without `--misprints`, the line that suggests half-either is produced exactly when no style was
+  named and it fits. Adding it to the conflict message, and nowhere else, is only tested.
+- Nothing is set aside without `--misprints`, if the samples fit, or if one of the three reasons
+  applies, and the reason that's picked is the first that does. Otherwise the lines set aside are
+  exactly those in any smallest choice, the misprints are exactly those in all of them, and a formula
+  fits the rest. The list's text has an entry for each line. Wording and printing it are only tested.
+- If the real typos are any one of the smallest choices, what the lost program printed is from
+  `lowest` to `highest`, and so is exactly `reading` if the value is certain.
 
 Only tested, mostly against two slow models, one of them in Python:
 - That it reaches an answer in good time, with no failed check, no crash and no endless loop.
@@ -118,5 +156,6 @@ Only tested, mostly against two slow models, one of them in Python:
   passing on each line and each value in order. The proofs begin with one line's bytes.
 - That each style's name goes with the right way of rounding, and which styles are tried.
 - That the number to add is the simplest, and how ties between slopes or divisors are settled.
-- Writing the ranges of slopes, the line numbers and the samples in a conflict, putting the table
-  and the messages together, which message a malformed line gets, and the exit codes.
+- Writing the ranges of slopes, the line numbers, the samples in a conflict and what's expected of
+  one that was set aside, putting the table and the messages together, which message a malformed line
+  gets, and the exit codes.

@@ -30,6 +30,7 @@ pub spec fn is_choice(styles: [Style], samples: [Sample], choice: [Frozen<Pair>]
   any style in styles { fits_without(style, samples, choice) }
 }
 
+// Whether every choice has this many samples or more.
 pub spec fn needs_at_least(styles: [Style], samples: [Sample], size: Int) -> Bool {
   every choice: Pairs {
     if is_choice(styles, samples, choice) { choice.size >= size }
@@ -63,18 +64,21 @@ spec fn Conflict.holds(self, samples: [Sample]) -> Bool {
 // An attempt to fit the samples in one style, without some of them.
 data Trial { style: Style, left_out: Pairs }
 
+// Whether it's in one of the styles, and leaves out this many different pairs.
 spec fn Trial.is_at(self, styles: [Style], size: Int) -> Bool {
   styles.has(@style) and @left_out.size == size and @left_out.all_distinct(pair => pair)
 }
 
 spec fn Trial.fits(self, samples: [Sample]) -> Bool { fits_without(@style, samples, @left_out) }
 
+// Whether it leaves out one more pair than the earlier trial, and repeats none.
 spec fn Trial.follows(self, earlier: Trial) -> Bool {
   @style == earlier.style
     and @left_out.size == earlier.left_out.size + 1
     and if earlier.left_out.all_distinct(pair => pair) { @left_out.all_distinct(pair => pair) }
 }
 
+// Whether it leaves out nothing but this pair and those of the earlier trial.
 spec fn Trial.adds(self, earlier: Trial, pair: Frozen<Pair>) -> Bool {
   @style == earlier.style and every own in @left_out { own == pair or earlier.left_out.has(own) }
 }
@@ -93,6 +97,7 @@ spec fn leads_to(trials: [Trial], style: Style, choice: [Frozen<Pair>]) -> Bool 
   any trial in trials { trial.style == style and is_within(trial.left_out, choice) }
 }
 
+// Whether the trials lead to every choice there is.
 spec fn misses_nothing(trials: [Trial], styles: [Style], samples: [Sample]) -> Bool {
   every style in styles {
     every choice: Pairs {
@@ -101,8 +106,8 @@ spec fn misses_nothing(trials: [Trial], styles: [Style], samples: [Sample]) -> B
   }
 }
 
-// Returns the smallest choices over all of the styles, or none if they're larger than `limit`. One
-// that works in several styles is there once for each.
+// Returns the smallest choices over all of the styles, or an empty list if they're larger than
+// `limit`. One that works in several styles is there once for each.
 //
 // A choice has to include a sample from every conflict. So a trial that still has a conflict is
 // followed by at most three others, each of which also leaves out one of that conflict's samples.
@@ -186,6 +191,7 @@ fn try_each(
   Results { choices, next: next.into_list() }
 }
 
+// Adds a trial to `next` for each way of breaking up the conflict.
 fn Trial.branch(self, conflict: Conflict, edit next: Set<Trial>) {
   proved require @keeps(conflict)
 
