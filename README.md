@@ -87,11 +87,12 @@ Give either command `--misprints N`, from 1 to 10, to allow for up to N wrong sa
     519,24.9,certain,24.9,24.9
     318,-0.3,uncertain,-0.3,-0.2
 
-A *choice* is a set of samples without which a formula fits the rest, in some style tried. Lines with
-the same raw value and reading are one sample. Every sample that's in any of the smallest choices is
-set aside, even if that comes to more than N. It's a `misprint` if it's in all of them, and otherwise
-`doubtful`. The list goes to standard error, and `expected` is what the accepted samples give for that
-raw value. Standard output is what it would be if those lines were blank, and the exit code is 0.
+A *choice* is a set of samples without which a formula fits the rest, in some style tried. Lines
+with the same raw value and reading are one sample. Every sample that's in any of the smallest
+choices is set aside, even if that comes to more than N. It's a `misprint` if it's in all of them,
+and otherwise `doubtful`. The list goes to standard error, and `expected` is what the accepted
+samples give for that raw value. Standard output is what it would be if those lines were blank, and
+the exit code is 0.
 
 **A small typo that still fits goes unnoticed, and `certain` trusts every accepted sample.** The
 smallest choices needn't hold all the real typos, so check the list against the printout.
@@ -103,14 +104,14 @@ that applies:
 2. Every choice has more than N samples.
 3. The accepted samples wouldn't have two different raw values.
 
-With N as 10, 1,000 samples take a second or so at most. The time grows with the samples, to about 20
-seconds for 100,000 with ten typos.
+With N as 10, 1,000 samples take a second or so at most. The time grows with the samples, to about
+20 seconds for 100,000 with ten typos.
 
 ## What's proved and what's tested
 The proofs cover samples and formulas of any size, in runs that reach an answer. A formula "fits" if
 it gives every accepted sample's reading when it's worked out exactly and rounded once, in a style
-that was tried. In half-either, a tie may go either way, but one raw value has one reading. Nothing is
-proved about a lost program that worked another way.
+that was tried. In half-either, a tie may go either way, but one raw value has one reading. Nothing
+is proved about a lost program that worked another way.
 
 Proved:
 - Every formula that fits gives a reading from `lowest` to `highest`. If a value is certain, they
@@ -145,8 +146,9 @@ Proved to follow from those two checks:
   named and it fits. Adding it to the conflict message, and nowhere else, is only tested.
 - Nothing is set aside without `--misprints`, if the samples fit, or if one of the three reasons
   applies, and the reason that's picked is the first that does. Otherwise the lines set aside are
-  exactly those in any smallest choice, the misprints are exactly those in all of them, and a formula
-  fits the rest. The list's text has an entry for each line. Wording and printing it are only tested.
+  exactly those in any smallest choice, the misprints are exactly those in all of them, and a
+  formula fits the rest. The list's text has an entry for each line. Wording and printing it are
+  only tested.
 - If the real typos are any one of the smallest choices, what the lost program printed is from
   `lowest` to `highest`, and so is exactly `reading` if the value is certain.
 
@@ -157,5 +159,5 @@ Only tested, mostly against two slow models, one of them in Python:
 - That each style's name goes with the right way of rounding, and which styles are tried.
 - That the number to add is the simplest, and how ties between slopes or divisors are settled.
 - Writing the ranges of slopes, the line numbers, the samples in a conflict and what's expected of
-  one that was set aside, putting the table and the messages together, which message a malformed line
-  gets, and the exit codes.
+  one that was set aside, putting the table and the messages together, which message a malformed
+  line gets, and the exit codes.
