@@ -1,13 +1,16 @@
 # Notes
 
 ## Open questions about the spec
-- **With `--misprints`, is a file of one raw value with two readings refused with 2?** The ticket
-  says that a file with fewer than two raw values is "still" refused with 2, but this one has always
-  been a conflict, with 1. It stays one, and its message ends as "When it can't help" says.
+- **What should `--decimal` show when eight digits don't reproduce the samples?** The ticket asks
+  for eight digits, and rule 1 for formulas that give every sample. They clash for
+  `(raw * 1 + 0) / 3` in floor: `raw * 0.33333333 + 0` gives 0 for the sample `3 1`. Rule 1 is kept,
+  so that row's decimal formula is `none`. More digits would mend some such rows, but not this one,
+  which needs its gain rounded up. Should it try those, or show the eight digits with a warning?
 
 ## Rules that must always hold
-1. A formula that I'm offered reproduces every accepted sample, digit for digit. In half-either, a
-   sample's tie goes the way that it was printed.
+1. A formula that I'm offered reproduces every accepted sample, digit for digit. That goes for a
+   decimal formula too, as it's written. In half-either, a sample's tie goes the way that it was
+   printed.
 2. A value is marked certain only if every formula that fits the accepted samples, in any style
    tried, gives that reading. That's whichever smallest choice holds the real typos, and in
    half-either, whichever way the ties that I have no sample for go. If it's uncertain, every such
@@ -21,10 +24,15 @@
 6. Samples are set aside only if I ask, by `--misprints`. They are exactly those in any smallest
    choice, and I'm told of every line. A choice is a set of samples without which a formula fits the
    rest, in some style tried. Lines with the same raw value and reading are one sample.
+7. `--decimal` only adds its column. The other columns, standard error and the exit code are as they
+   are without it.
+8. A decimal formula's gain and offset are plain decimals, never with an exponent, however large or
+   small they are.
 
 ## Other rules
 - Samples need at least two different raw values, or the file is refused. Two different readings of
-  one raw value are a conflict, even in half-either, and a repeated sample is harmless.
+  one raw value are a conflict, with exit 1, even in half-either or if the file has no other raw
+  value, with or without `--misprints`. A repeated sample is harmless.
 - half-either is tried only when `--rounding` names it, and its row comes last. It rounds to the
   nearest, and an exact tie may go up or down, separately for each raw value.
 - With half-either, a sample's raw value converts to its reading, certain. At any other, the range
@@ -48,6 +56,12 @@
 - A slope is simplest in the display's own units, such as volts, and not in units of its last digit.
   Of several whole numbers, the nearest to zero is chosen. The number to add is then the simplest
   that fits, and if it's a fraction, all three numbers are multiplied by its denominator.
+- A decimal formula's gain is multiply / divide, and its offset add / divide, from that row's
+  simplest formula. Each is rounded to eight significant digits, with a tie going away from zero,
+  even before the point, so 123456789 is `123456790`. No zero trails after a point, and a number
+  below one starts with `0.`. Signs go as in the simplest formula.
+- The decimal formula is `none` if the row's samples conflict, or if it would miss an accepted
+  sample when it's worked out exactly and rounded in the row's style. `convert` refuses `--decimal`.
 - If several offers share the smallest divisor, `convert` uses the first in the table's order.
 - `convert` refuses one file or pipe as both SAMPLES and VALUES, under any two of its names. A file
   of values may be empty, and then gives just the header.
