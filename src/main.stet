@@ -16,8 +16,9 @@ import ./rounding { Style }
 data Options {
   rounding: List<Style>,  // try only this rounding style, and half-either only if it's named
   misprints: Allowance?,  // if samples conflict, allow for up to N wrong ones, and set them aside
+  decimal: Bool,  // with fit, show each formula in decimals too, if eight digits give every sample
   command: Command,
-}
+} where not decimal or command is :fit(_), "--decimal is only for fit"
 
 type Command =
   | fit(samples: cli.FileOrDash)  // print the simplest formula for each rounding style
@@ -87,8 +88,8 @@ fn write_failure(error: io.Error) -> Failure {
 fn run_fit(samples: cli.FileOrDash, options: Options) {
   finding = recover_from(samples, options)
   list_set_aside(finding)
-  recovery = finding.recovery
-  io.with_stdout(add => add(report.formulas_text(recovery))) catch e { fail write_failure(e) }
+  text = report.formulas_text(finding.recovery, options.decimal)
+  io.with_stdout(add => add(text)) catch e { fail write_failure(e) }
   require_a_fit(finding, options.rounding)
 }
 

@@ -3,11 +3,12 @@ import big { Integer }
 import unicode
 import ./conflict { conflicting_group, is_suspect, others_fit }
 import ./conversion { Conversion, convert }
+import ./decimal_formula { DecimalFormula, in_decimals }
 import ./formula { Formula, Sample }
 import ./fraction { Fraction, Interval, Limit }
 import ./misprint { Finding, Obstacle, Reject }
 import ./reading { format_reading }
-import ./recovery { Recovery }
+import ./recovery { Attempt, Recovery }
 import ./rounding { Style }
 import ./spare { nothing_fits, something_fits }
 
@@ -23,6 +24,19 @@ fn formula_text(formula: Formula) -> Text {
 
   sign = if formula.add.negative { "-" } else { "+" }
   "(raw * {formula.multiply} {sign} {formula.add.magnitude}) / {formula.divide}"
+}
+
+fn decimal_formula_text(decimals: DecimalFormula) -> Text {
+  DecimalFormula { gain, offset } = decimals
+  sign = if offset.digits.negative { "-" } else { "+" }
+  magnitude = format_reading(offset.digits.abs(), offset.places)
+  "raw * {format_reading(gain.digits, gain.places)} {sign} {magnitude}"
+}
+
+fn decimal_cell(recovery: Recovery, attempt: Attempt) -> Text {
+  :fit(fit) = attempt.outcome else return "none"
+  decimals = in_decimals(recovery, attempt.style, fit.offer.formula) else return "none"
+  decimal_formula_text(decimals)
 }
 
 fn fraction_text(value: Fraction) -> Text {
@@ -48,7 +62,7 @@ fn lines_text(group: [Sample]) -> Text {
 }
 
 // Returns a table with a row for each rounding style.
-pub fn formulas_text(recovery: Recovery) -> Text {
+pub fn formulas_text(recovery: Recovery, has_decimals: Bool) -> Text {
   var rows: List<List<Text>> = [["rounding", "simplest formula", "what fits"]]
   for attempt in recovery.attempts {
     label: Text = attempt.style.label
@@ -56,6 +70,11 @@ pub fn formulas_text(recovery: Recovery) -> Text {
       :fit(fit) => [label, formula_text(fit.offer.formula), slopes_text(fit.offer.slopes)]
       :conflict(group) => [label, "none", "{lines_text(group)} conflict"]
     })
+  }
+
+  if has_decimals {
+    rows[0].insert(2, "decimal formula")
+    for at, attempt in recovery.attempts { rows[at + 1].insert(2, decimal_cell(recovery, attempt)) }
   }
 
   count = recovery.samples.size.with_noun("sample", "samples")
