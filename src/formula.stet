@@ -102,7 +102,7 @@ pub fn Formula.reading(self, style: Style, raw: Integer) -> Integer {
 }
 
 pub fn Formula.reproduces(self, style: Style, samples: [Sample]) -> Bool {
-  claim if result { @candidate().prints_each(style, samples) }
+  claim result == @candidate().prints_each(style, samples)
 
   for sample in samples {
     if not style.can_round(@value_at(sample.raw), sample.reading) { return false }

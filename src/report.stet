@@ -27,6 +27,12 @@ fn formula_text(formula: Formula) -> Text {
 }
 
 fn decimal_formula_text(decimals: DecimalFormula) -> Text {
+  claim result
+    == "raw * "
+      + format_reading(decimals.gain.digits, decimals.gain.places)
+      + (if decimals.offset.digits.value() < 0 { " - " } else { " + " })
+      + format_reading(decimals.offset.digits.abs(), decimals.offset.places)
+
   DecimalFormula { gain, offset } = decimals
   sign = if offset.digits.negative { "-" } else { "+" }
   magnitude = format_reading(offset.digits.abs(), offset.places)
@@ -34,6 +40,14 @@ fn decimal_formula_text(decimals: DecimalFormula) -> Text {
 }
 
 fn decimal_cell(recovery: Recovery, attempt: Attempt) -> Text {
+  claim result
+    == if attempt.outcome is :fit(offered)
+        and in_decimals(recovery, attempt.style, offered.offer.formula) is some(given) {
+          decimal_formula_text(given)
+        } else {
+          "none"
+        }
+
   :fit(fit) = attempt.outcome else return "none"
   decimals = in_decimals(recovery, attempt.style, fit.offer.formula) else return "none"
   decimal_formula_text(decimals)

@@ -40,10 +40,11 @@ pub fn Style.round(self, value: Fraction) -> Integer {
 }
 
 pub fn Style.can_round(self, value: Fraction, reading: Integer) -> Bool {
-  claim if result {
-    @rounds(value.top.value(), value.bottom.value(), reading.value())
-  }
+  claim result == @rounds(value.top.value(), value.bottom.value(), reading.value())
 
+  proof each_mode_has_one_reading(@mode, value, reading)
+  proof each_mode_has_one_reading(:half_up, value, reading)
+  proof each_mode_has_one_reading(:half_down, value, reading)
   if self is not :half_either { return @round(value) == reading }
   round_by(:half_up, value) == reading or round_by(:half_down, value) == reading
 }
@@ -129,6 +130,33 @@ pub fn Style.first_reading(self, limit: Limit, side: Side) -> Integer {
   next = nearest.add_int(if side is :low { 1 } else { -1 })
   proof next_reading_follows(self, nearest, next, side, top, bottom)
   next
+}
+
+proof fn each_mode_has_one_reading(mode: Round, value: Fraction, reading: Integer) {
+  spec top = value.top.value()
+  spec bottom = value.bottom.value()
+
+  claim every other: Integer {
+    if big.is_rounded_quotient(reading.value(), top, bottom, mode)
+        and big.is_rounded_quotient(other.value(), top, bottom, mode) {
+      other == reading
+    }
+  } by {
+    quotient_is_unique(mode, top, bottom, reading.value(), other.value())
+    other.equals_by_value(reading)
+  }
+}
+
+proof fn quotient_is_unique(mode: Round, top: Int, bottom: Int, a: Int, b: Int) {
+  require bottom > 0
+
+  claim if big.is_rounded_quotient(a, top, bottom, mode)
+      and big.is_rounded_quotient(b, top, bottom, mode) {
+    a == b
+  }
+
+  prove if a >= b + 2 { a * bottom >= b * bottom + 2 * bottom }
+  prove if b >= a + 2 { b * bottom >= a * bottom + 2 * bottom }
 }
 
 // A reading's two limits say exactly which values round to it.
