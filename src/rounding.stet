@@ -142,21 +142,8 @@ proof fn each_mode_has_one_reading(mode: Round, value: Fraction, reading: Intege
       other == reading
     }
   } by {
-    quotient_is_unique(mode, top, bottom, reading.value(), other.value())
     other.equals_by_value(reading)
   }
-}
-
-proof fn quotient_is_unique(mode: Round, top: Int, bottom: Int, a: Int, b: Int) {
-  require bottom > 0
-
-  claim if big.is_rounded_quotient(a, top, bottom, mode)
-      and big.is_rounded_quotient(b, top, bottom, mode) {
-    a == b
-  }
-
-  prove if a >= b + 2 { a * bottom >= b * bottom + 2 * bottom }
-  prove if b >= a + 2 { b * bottom >= a * bottom + 2 * bottom }
 }
 
 // A reading's two limits say exactly which values round to it.

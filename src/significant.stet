@@ -70,8 +70,6 @@ fn without_trailing_zeros(take number: Reading) -> Reading {
   claim has_no_trailing_zero(result)
 
   while number.places > 0 {
-    invariant number.digits.value() * power(10, places) == digits * power(10, number.places)
-
     tenth = number.digits.div_rem_floor(Integer.from_int(10)) else panic("10 isn't 0")
     if not tenth.remainder.is_zero() { break }
     number = Reading { digits: tenth.quotient, places: number.places - 1 }
@@ -96,7 +94,6 @@ pub fn to_eight_digits(value: Fraction) -> Reading {
   digits = Style.half_away.round(shifted(value, shift))
   number =
     without_trailing_zeros(Reading { digits: digits.mul(tens(-shift)), places: max(shift, 0) })
-  prove is_rounding_at(number, top, bottom, shift, digits.value())
   proof rounding_is_close(number, top, bottom, shift, digits.value())
   number
 }
@@ -123,11 +120,12 @@ proof fn lengths_give_the_shift(top: Int, bottom: Int, shift: Int) {
   if top > 0 {
     spec (a, b) = (decimal(top).size - 1, decimal(bottom).size - 1)
     length_gives_the_size(top)
-    length_gives_the_size(bottom)
+    length_gives_the_size(bottom)  // Each is within a factor of ten of its power.
     big.exponents_add(10, a, max(shift, 0))
     big.exponents_add(10, b, max(-shift, 0))
     big.exponents_add(10, b + max(-shift, 0), 7)
-    prove power(10, 7) == 10_000_000
+
+    // The shift puts those two powers exactly seven digits apart.
     prove power(10, a) * up == 10_000_000 * power(10, b) * down
     prove power(10, a) * up <= top * up < 10 * power(10, a) * up
     prove power(10, b) * down <= bottom * down < 10 * power(10, b) * down
@@ -143,7 +141,6 @@ proof fn rounding_is_close(number: Reading, top: Int, bottom: Int, shift: Int, d
   spec error = number.digits.value() * bottom - top * scale
   spec shifted_error = digits * bottom * down - top * up
   prove error * up == shifted_error * scale
-  prove 20_000_000 * shifted_error.abs() <= top.abs() * up
   prove 20_000_000 * shifted_error.abs() * scale <= top.abs() * up * scale
   prove 20_000_000 * error.abs() * up <= (top * scale).abs() * up
 }
