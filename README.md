@@ -27,6 +27,26 @@ Work a formula out exactly, and then round it once, in its row's style, to the p
 half-away and half-even round to the nearest, and send a tie away from zero or to the even digit.
 If you know the style, name it, as in `--rounding half-even`. That option can be repeated.
 
+## The formula in decimals
+For software that takes a gain and an offset, give `fit` the option `--decimal`. It adds one column,
+and changes nothing else. `convert` refuses it.
+
+    $ unscale fit --decimal --rounding half-away --rounding half-even oven.txt
+    6 samples, rounded to 1 decimal place
+
+    rounding   simplest formula       decimal formula          what fits
+    half-away  (raw * 1 - 320) / 8    raw * 0.125 - 40         631/5050 <= slope < 849/6790
+    half-even  (raw * 6 - 1919) / 48  raw * 0.125 - 39.979167  631/5050 < slope < 849/6790
+
+The gain is multiply / divide, and the offset is add / divide. Each is rounded to eight significant
+digits, with a tie going away from zero, and is never written with an exponent.
+
+**The column has `none` if the samples conflict, and also if those decimals would miss a sample.**
+In floor, `(raw * 1 + 0) / 3` gives the sample `3 1`, but `raw * 0.33333333 + 0` gives 0, so it isn't
+offered. Another row may still have one. A decimal formula that's shown gives every accepted sample,
+when it's worked out exactly and rounded in its row's style. At other raw values it can differ from
+the simplest formula, and software that uses floating point can differ even at a sample.
+
 ## Converting the rest
 Give one raw value on each line. One of the two files can be `-`, for standard input.
 
@@ -124,6 +144,12 @@ Proved:
   is never refused. One with a CR inside it, a NEL, U+2028 or U+2029 is refused, even in a comment.
 - A reading is written with exactly its digits and places, and reads back the same. The text of a
   formula has its three numbers, and a CSV row has the right numbers and status in its columns.
+- A decimal formula's gain and offset are the simplest formula's, rounded to eight significant
+  digits with a tie going away from zero, so neither is off by more than one part in 20 million.
+  They're written as plain decimals, with the right signs and no zero trailing after a point.
+- A decimal formula that's shown gives every accepted sample in its row's style. Where there's a
+  simplest formula, the decimal one is `none` only if it would miss a sample. Putting it in the
+  table, and that `--decimal` changes nothing else, are only tested.
 
 Checked on every run, by checks that are proved right. If one failed, the program would stop rather
 than give that answer:
