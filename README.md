@@ -128,10 +128,11 @@ With N as 10, 1,000 samples take a second or so at most. The time grows with the
 20 seconds for 100,000 with ten typos.
 
 ## What's proved and what's tested
-The proofs cover samples and formulas of any size, in runs that reach an answer. A formula "fits" if
-it gives every accepted sample's reading when it's worked out exactly and rounded once, in a style
-that was tried. In half-either, a tie may go either way, but one raw value has one reading. Nothing
-is proved about a lost program that worked another way.
+The proofs cover samples and formulas of any size, in runs that reach an answer. Every sample is
+*accepted*, unless `--misprints` sets it aside. A formula *fits* if it gives every accepted sample's
+reading when it's worked out exactly and rounded once, in a style that was tried. In half-either, a
+tie may go either way, but one raw value has one reading. Nothing is proved about a lost program that
+worked another way, or about what it printed if an accepted sample has a typo.
 
 Proved:
 - Every formula that fits gives a reading from `lowest` to `highest`. If a value is certain, they
@@ -139,51 +140,54 @@ Proved:
 - No formula fits a group that's said to conflict. In the table, that's in the row's style, and on
   standard error it's in any style tried. The group has only your samples, at most three per style.
 - Every slope that fits is in the range, and none has a smaller denominator than the offer's slope.
-- A line is passed over only if it's blank or a comment, which starts at a `#` that stands alone.
-  Any other gives exactly the numbers that are written on it, or is refused, and a well-formed line
-  is never refused. One with a CR inside it, a NEL, U+2028 or U+2029 is refused, even in a comment.
+- A line is passed over only if it's blank or a comment. Any other gives exactly the numbers that
+  are written on it, or is refused. A well-formed line is never refused.
+- A line is refused if it has another line ending inside it, even in a comment. That means a CR, or
+  a NEL, U+2028 or U+2029 in UTF-8. Latin-1's NEL isn't noticed in a comment, so in a file whose
+  lines end that way, one comment hides the rest.
 - A reading is written with exactly its digits and places, and reads back the same. The text of a
   formula has its three numbers, and a CSV row has the right numbers and status in its columns.
 - A decimal formula's gain and offset are the simplest formula's, rounded to eight significant
-  digits with a tie going away from zero, so neither is off by more than one part in 20 million.
-  They're written as plain decimals, with the right signs and no zero trailing after a point.
-- A decimal formula that's shown gives every accepted sample in its row's style. Where there's a
-  simplest formula, the decimal one is `none` only if it would miss a sample. Putting it in the
-  table, and that `--decimal` changes nothing else, are only tested.
+  digits with a tie going away from zero. They're written as plain decimals, with the right signs
+  and no zero trailing after a point.
+- A decimal formula that's shown fits, in its row's style. That's in exact arithmetic, and not in
+  floating point. A row that has a simplest formula shows `none` only if its decimals wouldn't fit.
 
 Checked on every run, by checks that are proved right. If one failed, the program would stop rather
 than give that answer:
-- Each offered formula is worked out for every sample, and has to match digit for digit.
+- Each simplest formula is worked out for every accepted sample, and has to match digit for digit.
 - Where the samples seem to fit, some formula really has to, and the limits that were found on the
   slope and offset have to be as tight as the samples allow.
 
 Proved to follow from those two checks:
-- `reading` comes from an offered formula with the smallest divisor, so from one that fits.
+- `reading` comes from a simplest formula with the smallest divisor, so from one that fits.
 - Some fitting formula gives `lowest`, and some gives `highest`. So a value is uncertain only if two
   formulas that fit disagree on it, or one of half-either's has a tie there.
-- A sample's raw value converts to its reading, certain. At any other, if `reading` comes from
-  half-either's formula, a tie goes to the even digit.
+- An accepted sample's raw value converts to its reading, certain. At any other raw value, if
+  `reading` comes from half-either's formula, a tie goes to the even digit.
 - Every slope in the range fits.
 - No conflict has a spare sample, in the table or on standard error: without any one of its samples,
   a formula fits the rest of the group.
-- A sample in the message has the note "all the others fit without this one" exactly when they do,
-  in some style that was tried.
-- Without `--misprints`, the line that suggests half-either is produced exactly when no style was
-  named and it fits. Adding it to the conflict message, and nowhere else, is only tested.
-- Nothing is set aside without `--misprints`, if the samples fit, or if one of the three reasons
-  applies, and the reason that's picked is the first that does. Otherwise the lines set aside are
-  exactly those in any smallest choice, the misprints are exactly those in all of them, and a
-  formula fits the rest. The list's text has an entry for each line. Wording and printing it are
-  only tested.
-- If the real typos are any one of the smallest choices, what the lost program printed is from
-  `lowest` to `highest`, and so is exactly `reading` if the value is certain.
+- A line in the conflict message has the note "all the others fit without this one" exactly when all
+  the other lines do fit, in some style that was tried.
+- Without `--misprints`, half-either is suggested exactly when no style was named and it would fit.
+- Samples are set aside only if you give `--misprints`, they conflict, and none of the three reasons
+  above applies. If several reasons apply, the first is picked.
+- The lines that are set aside are exactly those in any smallest choice, and the misprints are
+  exactly those in all of them. The list has an entry for each line, and a formula fits the rest.
+- If the real typos are one of the smallest choices, what the lost program printed is from `lowest`
+  to `highest`, and so is exactly `reading` if the value is certain. If they aren't, a certain value
+  can be wrong, and a correct sample can be called a misprint, even with no more than N typos.
 
 Only tested, mostly against two slow models, one of them in Python:
-- That it reaches an answer in good time, with no failed check, no crash and no endless loop.
+- That it reaches an answer, with no failed check, no crash and no endless loop, and how long that
+  takes. REVIEWS.md has files on which `--misprints` takes minutes.
 - Reading the options, refusing one input as both files, splitting a file into numbered lines, and
   passing on each line and each value in order. The proofs begin with one line's bytes.
 - That each style's name goes with the right way of rounding, and which styles are tried.
 - That the number to add is the simplest, and how ties between slopes or divisors are settled.
-- Writing the ranges of slopes, the line numbers, the samples in a conflict and what's expected of
-  one that was set aside, putting the table and the messages together, which message a malformed
-  line gets, and the exit codes.
+- Putting the table together, writing its ranges of slopes and its line numbers, and that
+  `--decimal` changes nothing but its own column.
+- Wording and printing the messages, and the exit codes. That includes the samples in a conflict,
+  where the suggestion of half-either goes, what's said of each line that was set aside, and which
+  message a malformed line gets.
