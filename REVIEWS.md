@@ -77,3 +77,57 @@ Each of these looks deliberate, and could hurt a user.
    that's converted to Latin-1 can end its lines that way. `printf '# values\205400\205318\205'` as
    VALUES gives just the header, with exit 0, so both values are lost. The ticket asked only for
    UTF-8's NEL, and in Windows-1252 that byte is an ellipsis.
+
+## 2027-01-09: third review, of what the second left out
+
+**Tried.** No answer broke a rule, and nothing panicked.
+- Every list of three samples on a 7 by 7 grid, of four on 6 by 7, and of five on 4 by 4. That's
+  4.3 million, in all six styles, looking only for a failed check or a hang.
+- Against a new Python model: 10,000 files with numbers beside powers of two and ten, up to 2^4096,
+  and 1,500 with `--misprints` 4 to 10, whose smallest choices had up to nine samples.
+- Input that comes a byte at a time, non-blocking pipes, line endings at a buffer's edge, signals, a
+  limit on the output's size, zeroed bytes, and options on both sides of the command.
+- The time of `--misprints 10` on long files with repeats, many equally small choices or the wrong
+  kind of formula. Of 1,000 files of 1,000 12-bit samples, none took over 3 of the ticket's 10 seconds.
+
+### Bugs, not yet fixed
+Both are slow cases, with right answers. They were timed up to three at once on four cores, where a
+million plain samples took 6 seconds.
+
+1. **`--misprints 10` takes minutes, in any order of lines, if there are many smallest choices.**
+   Here ten ties are each printed both ways, as in test/misprints.py, but in a longer file.
+
+       awk 'BEGIN { for (k = 0; k < 100000; k++) print k, int((k + (k%3 == 0)) / 2)
+                    for (k = 1; k < 100000; k += 10000) print k, k - int((k + (k%3 == 0)) / 2) }' > s
+       unscale fit --rounding half-either --misprints 10 s
+
+   This should take "about 20 seconds for 100,000 with ten typos", as README.md says. It took 113,
+   or 115 reversed and 125 shuffled. With the ten extra lines off by 500 instead, and shuffled, it
+   took under 2.
+2. **The second review's slow case is still there, and two more kinds of file have it.** Each is run
+   as `unscale fit --misprints 10 s`, and should take about 20 seconds at most, for its length.
+
+   | Samples | Seconds | Reversed | Shuffled |
+   |-|-|-|-|
+   | A log with only 256 different samples, ten of them wrong | 156 | 18 | 9 |
+   | A 16-bit sweep of `raw * 9 / 5 + 32` in C's integers | 74 | 75 | 39 |
+
+       awk 'BEGIN { for (k = 0; k < 256; k++) for (n = 0; n < 400; n++)
+                      print k, int((4*k+2)/5) + 500*(k >= 246) }' > s
+       awk 'BEGIN { for (k = -32768; k < 32768; k++) print k, int(k*9/5) + 32 }' > s
+
+   After `uniq`, the log gives the same formulas in 0.4 seconds. The sweep ends in
+   `--misprints 10 is not enough`, and is slow in all three orders.
+
+### Questions for the owner
+Each of these follows the rules as they're written, and could hurt a user.
+1. **Should README.md's advice on floating point name toward-zero too?** It says to "add
+   `--rounding half-either`, even if other styles fit". But that drops the other five styles, and
+   half-either doesn't cover toward-zero below zero. A program that printed `(int)(raw * 0.1)` gives
+   `0 0`, `9 0`, `10 1`, `57 5`, `499 49`, `500 50`, `990 99` and `999 99`, and it printed -1 for -15.
+   With no option, `convert` gives `-15,-1,uncertain,-2,-1`. Following the advice gives
+   `-15,-2,certain,-2,-2`, which is wrong, with exit 0. Naming both styles gives the first answer.
+2. **Should a comment be refused if it has a zero byte?** A rescued file may have a sector of them.
+   Take the line `# page 1 of the rescued values`, and then the values 1000 to 1199, and zero 512
+   bytes from offset 10. `convert` gives 101 rows for the 200 values, with exit 0 and no message. The
+   same damage from offset 100, outside the comment, is refused with exit 2.
