@@ -7,6 +7,8 @@ const oven = "# raw printed\n0 -40.0\n137 -22.9\n322 0.3\n519 24.9\n642 40.3\n10
 // The lost program showed raw * 0.05 in floating point, so the tie at 129 went up, and at 145 down.
 const floats = "129 6.5\n145 7.2\n241 12.1\n275 13.8\n522 26.1\n"
 
+const not_text = "expected UTF-8 text, with lines that end in LF or CR LF"
+
 fn with_tool(scene: fn()) {
   scenarios.run(main, autostart: false, files: [("oven", oven), ("floats", floats)], scene)
 }
@@ -179,8 +181,7 @@ test "a bad line is named by its file and number, in any layout" (layout: Layout
       == refusal("{place}: expected a raw value and its reading, such as 512 25.0")
 
     write_file("bad", layout.text("", "98\r99"))
-    expect run_command("convert oven bad")
-      == refusal("{place}: expected UTF-8 text, with lines that end in LF or CR LF")
+    expect run_command("convert oven bad") == refusal("{place}: {not_text}")
   })
 }
 
@@ -219,12 +220,33 @@ test "a # that stands alone starts a comment, which may hold any other" with sce
 }
 
 test "a comment doesn't hide the rest of a file whose lines end in NEL" with scenarios {
-  reason = "expected UTF-8 text, with lines that end in LF or CR LF"
   with_tool(() => {
     expect run_command("convert oven -", input: "400 # first\u{85}318\u{85}")
-      == refusal("standard input: line 1: {reason}")
+      == refusal("standard input: line 1: {not_text}")
     expect run_command("fit -", input: "0 0\n10 5 # second\u{85}20 99\u{85}")
-      == refusal("standard input: line 2: {reason}")
+      == refusal("standard input: line 2: {not_text}")
+  })
+}
+
+test "damage that starts in a comment doesn't swallow the values after it" with scenarios {
+  var page = copy "# page 1 of the rescued values\n".bytes
+  for raw in 1000..1200 { page.extend("{raw}\n") }
+  filler: u8 = each(0, 0xff, 0xe5)
+  for at in 10..522 { page[at] = filler }
+  with_tool(() => {
+    write_file("v", each(page, concat(["# values", [0x85], "400", [0x85], "318", [0x85]])))
+    expect run_command("convert oven v") == refusal("v: line 1: {not_text}")
+  })
+}
+
+test "a comment with zero bytes is refused in either file" with scenarios {
+  zeros = "\u{0}".repeat(4)
+  with_tool(() => {
+    write_file("v", "400\n# page 2{zeros.repeat(3)}1004\n1005\n")
+    expect run_command("convert oven v") == refusal("v: line 2: {not_text}")
+
+    write_file("s", "0 -40.0\n137 -22.9\n322 0.3 # fai{zeros} 24.9\n642 40.3\n")
+    expect run_command("fit --misprints 2 s") == refusal("s: line 3: {not_text}")
   })
 }
 
