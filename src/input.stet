@@ -51,10 +51,11 @@ spec fn is_one_line(bytes: [u8]) -> Bool {
     and not bytes.contains("\u{2029}")
 }
 
+// This is about the whole line, since damage may have overwritten the end of its comment.
+spec fn is_text(bytes: [u8]) -> Bool { is_utf8(bytes) and not bytes.has(0) }
+
 spec fn is_legible(bytes: [u8]) -> Bool {
-  is_one_line(bytes)
-    and is_utf8(before_comment(bytes).trim())
-    and not before_comment(bytes).has('#')
+  is_text(bytes) and is_one_line(bytes) and not before_comment(bytes).has('#')
 }
 
 spec fn fields_of(bytes: [u8]) -> List<List<u8>> {
@@ -130,6 +131,7 @@ spec fn Sheet.accepts(self, bytes: [u8]) -> Bool {
 pub fn Sheet.add_line(edit self, line: Int, bytes: [u8]) {
   claim succeeds == (is_legible(bytes) and (is_blank(bytes) or (old self).accepts(bytes)))
   claim if fails bad { bad.line == line }
+  claim if not is_text(bytes) { fails BadLine { problem: :not_text, .. } }
   claim if fails or is_blank(bytes) { self == old self }
   claim if succeeds and not is_blank(bytes) {
     @samples.last() is some(sample)
@@ -165,6 +167,7 @@ pub fn parse_value(line: Int, bytes: [u8]) -> Integer? {
   claim succeeds
     == (is_legible(bytes) and (is_blank(bytes) or is_whole(before_comment(bytes).trim())))
   claim if fails bad { bad.line == line }
+  claim if not is_text(bytes) { fails BadLine { problem: :not_text, .. } }
   claim if succeeds {
     if result is some(raw) { states_value(bytes, raw) } else { is_blank(bytes) }
   }

@@ -16,6 +16,18 @@ test "a comment needn't be UTF-8" {
   expect sheet_of(concat(["1 2", [0xb0]])) fails BadLine { line: 1, problem: :not_text }
 }
 
+type Filler = u8 where it == 0 or it >= 0x80
+
+test "wherever a run of damage falls, its line is refused as not text" (filler: Filler) {
+  text = "# page 1\n1 2 # a\n#N/A\n3 4 #\n5 x # b\n"
+  start = each(0..text.size)
+  var bytes = copy text.bytes
+  for at in start..min(start + each(1, 2, 9), text.size) { bytes[at] = filler }
+  line = bytes.split('\n').list()[text[..start].count("\n")]
+  expect sheet_of(line) fails BadLine { problem: :not_text, .. }
+  expect parse_value(1, line) fails BadLine { problem: :not_text, .. }
+}
+
 test "a line that could be misread is refused" {
   expect sheet_of(each("1", "1 2 3", "1,2,3", "1,2,")) fails BadLine { problem: :not_a_pair, .. }
   expect sheet_of(each("1.0 2", "0x10 2", "512 1,5", "1,024 5 ,", ",5")) fails BadLine {
