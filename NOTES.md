@@ -20,7 +20,8 @@
    with no sample to spare. I'm told that all the others fit without a sample only if they do.
 4. The slope that I'm offered is the simplest one that fits, and the range has just those that fit.
 5. No line of my files is skipped or misread silently, unless it's blank or a comment, which starts
-   at a `#` that stands alone. No number is too large to be exact.
+   at a `#` that stands alone. No line with a zero byte, or that isn't UTF-8, is ever accepted or
+   passed over, even as a comment. No number is too large to be exact.
 6. Samples are set aside only if I ask, by `--misprints`. They are exactly those in any smallest
    choice, and I'm told of every line. A choice is a set of samples without which a formula fits the
    rest, in some style tried. Lines with the same raw value and reading are one sample.
@@ -47,9 +48,9 @@
   them. `convert` doesn't list them if it refuses the file of values. If the list can't be written,
   there's no answer, and the exit code is 3.
 - Lines end in LF or CR LF. A CR inside a line is refused, even in a comment, and so is any NEL
-  (U+0085), line separator (U+2028) or paragraph separator (U+2029). That message comes before the
-  one about a `#`, as does the one for text that isn't UTF-8. A form feed or a vertical tab doesn't
-  end a line or a comment.
+  (U+0085), line separator (U+2028) or paragraph separator (U+2029). Those lines, and any that has
+  a zero byte or isn't UTF-8, get "expected UTF-8 text", ahead of any other message about the line.
+  A form feed or a vertical tab doesn't end a line or a comment.
 - A reading may be written as `.5`, `5.` or `+007`. Exponents, units, thousands separators and
   decimal commas aren't understood, and a line that has a comma is split there.
 - `-0.0` is read as 0.0, and zero is printed with no sign. A file's last line needs no ending.

@@ -12,6 +12,10 @@ Every reading needs the same number of decimal places. In either file, a `#` sta
 stands alone, with white space or the line's edge on each side. Outside a comment, any other `#`, as
 in `#N/A`, `12#4` or `400 #note`, stops the run.
 
+So does any line that has a zero byte or isn't UTF-8, even in its comment, as with `# café` in
+Latin-1. **Damage that still reads as text can't be noticed,** such as a changed digit, or spaces
+that overwrote a comment's end and the lines after it.
+
     $ printf '%s\n' '0 -40.0' '137 -22.9' '322 0.3' '519 24.9' '642 40.3' '1001 85.1' > oven.txt
     $ unscale fit oven.txt
     6 samples, rounded to 1 decimal place
@@ -142,9 +146,10 @@ Proved:
 - Every slope that fits is in the range, and none has a smaller denominator than the offer's slope.
 - A line is passed over only if it's blank or a comment. Any other gives exactly the numbers that
   are written on it, or is refused. A well-formed line is never refused.
-- A line is refused if it has another line ending inside it, even in a comment. That means a CR, or
-  a NEL, U+2028 or U+2029 in UTF-8. Latin-1's NEL isn't noticed in a comment, so in a file whose
-  lines end that way, one comment hides the rest.
+- A line that has a zero byte or isn't UTF-8, even in a comment, is refused for that, whatever else
+  is wrong with it.
+- A line is refused if it has another line ending inside it, even in a comment. That means a CR, a
+  NEL, U+2028 or U+2029.
 - A reading is written with exactly its digits and places, and reads back the same. The text of a
   formula has its three numbers, and a CSV row has the right numbers and status in its columns.
 - A decimal formula's gain and offset are the simplest formula's, rounded to eight significant

@@ -78,23 +78,23 @@ pub spec fn states_value(bytes: [u8], raw: Integer) -> Bool {
   spells(before_comment(bytes).trim(), raw.value(), 0)
 }
 
-// Returns a line without its comment, which may be in any encoding.
+// Returns a line without its comment.
 fn content(line: Int, bytes: [u8]) -> Str {
   claim succeeds == is_legible(bytes)
   claim if succeeds { result == before_comment(bytes).trim() }
   claim if succeeds { result.is_empty() == is_blank(bytes) }
   claim if fails bad { bad.line == line }
 
-  // In a file whose lines end in another way, one comment would hide all that follows it.
-  if has_other_ending(bytes) { fail BadLine { line, problem: :not_text } }
+  // If a line's ending is damaged, or of another kind, its comment would hide what follows it.
+  text = bytes.utf8() else fail BadLine { line, problem: :not_text }
+  if bytes.has(0) or has_other_ending(bytes) { fail BadLine { line, problem: :not_text } }
   at = bytes.find_or_end('#')
-  text = bytes[..at].trim().utf8() else fail BadLine { line, problem: :not_text }
   if at < bytes.size and not stands_alone(bytes, at) { fail BadLine { line, problem: :stray_hash } }
   prove before_comment(bytes) == bytes[..at] by {
     prove at == bytes.size or range_list(0, bytes.size)[at] == at
   }
 
-  text
+  text[..at].trim()
 }
 
 fn has_other_ending(bytes: [u8]) -> Bool {

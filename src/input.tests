@@ -11,8 +11,9 @@ test "fields are separated by spaces, tabs or a comma" {
   expect sheet == Sheet { samples: samples_of([(1, 5), (-2, -10), (3, 15)]), places: 1 }
 }
 
-test "a comment needn't be UTF-8" {
-  expect sheet_of(concat(["1 2 # ", [0xb0], "C"])).samples.size == 1
+test "even a comment has to be UTF-8" {
+  comment = each(concat(["caf", [0xe9]]), concat([[0xb0], "C"]), concat([[0x85]]))
+  expect sheet_of(concat(["1 2 # ", comment])) fails BadLine { line: 1, problem: :not_text }
   expect sheet_of(concat(["1 2", [0xb0]])) fails BadLine { line: 1, problem: :not_text }
 }
 
@@ -109,7 +110,6 @@ test "however its lines end, a file gives all of its samples or is refused" (lin
 
 test "a comment may have characters that share a byte with a line ending" {
   expect sheet_of("1 2 # \u{c5} \u{b0}C \u{2026} \u{2005} \u{a8}\u{a9}").samples.size == 1
-  expect sheet_of(concat(["1 2 # ", [0x85]])).samples.size == 1
 }
 
 test "a line of values has one whole number" {
