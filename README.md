@@ -29,7 +29,8 @@ that overwrote a comment's end and the lines after it.
 
 Work a formula out exactly, and then round it once, in its row's style, to the printed places.
 half-away and half-even round to the nearest, and send a tie away from zero or to the even digit.
-If you know the style, name it, as in `--rounding half-even`. That option can be repeated.
+If you know the style, name it, as in `--rounding half-even`. **Naming a style drops the others,**
+so repeat the option for each one that the lost program may have used.
 
 ## The formula in decimals
 For software that takes a gain and an offset, give `fit` the option `--decimal`. It adds one column,
@@ -69,12 +70,17 @@ certain value can then differ from what it printed.
 ## If the lost program used floating point
 Such a program's ties can go both ways: `raw * 0.05`, printed to one place, gives 6.5 for 129 but
 7.2 for 145. Correct samples then often conflict, or they fit and a wrong value is marked certain.
-So if it may have used floating point, add `--rounding half-either`, even if other styles fit. This
-style is tried only when it's named, alone or with others. It rounds to the nearest, and lets an
+So if it may have used floating point, add `--rounding half-either --rounding toward-zero`, even if
+other styles fit. half-either is tried only when it's named. It rounds to the nearest, and lets an
 exact tie go up or down, separately for each raw value.
 
+**Name both, since naming a style drops the others.** A program that cut `raw * 0.1` toward zero
+printed -1 for -15, but with half-either alone, samples above zero can make -2 certain. If it may
+have rounded down or up, name floor or ceiling too.
+
     $ printf '%s\n' '129 6.5' '145 7.2' '241 12.1' '275 13.8' '522 26.1' > floats.txt
-    $ printf '%s\n' 145 147 200 | unscale convert --rounding half-either floats.txt -
+    $ printf '%s\n' 145 147 200 > values.txt
+    $ unscale convert --rounding half-either --rounding toward-zero floats.txt values.txt
     raw,reading,status,lowest,highest
     145,7.2,certain,7.2,7.2
     147,7.4,uncertain,7.3,7.4
@@ -83,6 +89,11 @@ exact tie go up or down, separately for each raw value.
 A raw value that's among the samples gives its sample's reading, and two different readings of it
 conflict. At any other tie, the range covers both sides, and this style's formula gives the even
 digit. The style covers exact ties, and not errors that are large enough to move other values.
+
+**Floating-point error in cutting toward zero isn't fully covered,** since toward-zero takes the
+arithmetic to be exact. In floating point, `100 * 0.29` is just under 29, and is cut to 28. Such a
+sample may conflict with the others, and such a value may be marked certain as 29. The same goes for
+floor and ceiling.
 
 ## When nothing fits
 
@@ -124,7 +135,8 @@ smallest choices needn't hold all the real typos, so check the list against the 
 If the option can't help, nothing is set aside, and the conflict message ends with the first reason
 that applies:
 1. You named no style, and half-either has a choice of N or fewer that's smaller than any other
-   style's. Add `--rounding half-either`, and keep `--misprints`, since there may be typos as well.
+   style's. Add `--rounding half-either --rounding toward-zero`, as above, and keep `--misprints`,
+   since there may be typos as well.
 2. Every choice has more than N samples.
 3. The accepted samples wouldn't have two different raw values.
 
@@ -189,6 +201,7 @@ Only tested, mostly against two slow models, one of them in Python:
   takes. REVIEWS.md has files on which `--misprints` takes minutes.
 - Reading the options, refusing one input as both files, splitting a file into numbered lines, and
   passing on each line and each value in order. The proofs begin with one line's bytes.
+- That the advice on floating point covers programs that round to the nearest or cut toward zero.
 - That each style's name goes with the right way of rounding, and which styles are tried.
 - That the number to add is the simplest, and how ties between slopes or divisors are settled.
 - Putting the table together, writing its ranges of slopes and its line numbers, and that

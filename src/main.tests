@@ -282,6 +282,21 @@ test "in half-either, a tie is certain only if it's a sample" with scenarios {
   })
 }
 
+test "with toward-zero named too, half-either doesn't settle a value below zero" with scenarios {
+  stdout = """
+    raw,reading,status,lowest,highest
+    -15,-1,uncertain,-2,-1
+    255,25,certain,25,25
+
+    """
+  with_tool(() => {
+    comment = "# \u{c5}land, in \u{b0}C \u{2026}\n"
+    write_file("s", comment + "0 0\n9 0\n10 1\n57 5\n499 49\n500 50\n990 99\n999 99\n")
+    command = "convert --rounding half-either --rounding toward-zero s -"
+    expect run_command(command, input: "-15\n255\n") == CommandResult { stdout }
+  })
+}
+
 test "half-either's row comes last, and both readings of one tie conflict" with scenarios {
   stdout = """
     3 samples, rounded to 1 decimal place
