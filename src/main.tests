@@ -636,6 +636,90 @@ test "a decimal formula that would miss a sample isn't given" with scenarios {
   })
 }
 
+test "--decimal rounds the gain the other way if the nearest would miss a sample" with scenarios {
+  stdout = """
+    5 samples, rounded to 0 decimal places
+
+    rounding   simplest formula   decimal formula                what fits
+    half-away  (raw * 1 - 1) / 3  raw * 0.33333333 - 0.33333333  99/298 < slope < 101/300
+    floor      (raw * 1 + 0) / 3  raw * 0.33333334 + 0           99/298 < slope < 101/300
+
+    """
+  with_tool(() => {
+    input = "0 0\n2 0\n3 1\n100 33\n300 100\n"
+    expect run_command("fit --decimal -r half-away -r floor -", input: input)
+      == CommandResult { stdout }
+  })
+}
+
+test "--decimal gives a long offset the digits that it needs" with scenarios {
+  stdout = """
+    4 samples, rounded to 0 decimal places
+
+    rounding   simplest formula              decimal formula         what fits
+    half-away  (raw * 1 + 17000001230) / 10  raw * 0.1 + 1700000123  49/493 < slope < 99/985
+
+    """
+  with_tool(() => {
+    input = "0 1700000123\n14 1700000124\n15 1700000125\n1000 1700000223\n"
+    expect run_command("fit --decimal -r half-away -", input: input) == CommandResult { stdout }
+  })
+}
+
+test "--decimal gives a 32-bit sensor the digits that it needs" with scenarios {
+  stdout = """
+    6 samples, rounded to 7 decimal places
+
+    rounding   simplest formula             decimal formula                                  what fits
+    half-away  (raw * 13 - 8) / 558345748   raw * 0.00000002328306438 - 0.00000001432803962  1086543/46666666520000 < slope < 42228499/1813700220000000
+    floor      (raw * 13 + 19) / 558345748  raw * 0.00000002328306438 + 0.0000000340290941   1086543/46666666520000 < slope < 42228499/1813700220000000
+
+    """
+  with_tool(() => {
+    input = """
+      0 0.0000000
+      123456789 2.8744524
+      1000000007 23.2830645
+      2147483648 50.0000000
+      3333333333 77.6102146
+      4294967295 100.0000000
+
+      """
+    expect run_command("fit --decimal -r half-away -r floor -", input: input)
+      == CommandResult { stdout }
+  })
+}
+
+test "--decimal gives none if no decimals would do" with scenarios {
+  stdout = """
+    5 samples, rounded to 0 decimal places
+
+    rounding  simplest formula   decimal formula  what fits
+    floor     (raw * 1 + 0) / 3  none             99/298 < slope < 101/302
+
+    """
+  with_tool(() => {
+    input = "-300 -100\n-3 -1\n2 0\n3 1\n300 100\n"
+    expect run_command("fit --decimal -r floor -", input: input) == CommandResult { stdout }
+  })
+}
+
+test "--decimal can round both numbers the other way" with scenarios {
+  stdout = """
+    5 samples, rounded to 0 decimal places
+
+    rounding  simplest formula   decimal formula                what fits
+    floor     (raw * 1 - 1) / 3  raw * 0.33333334 - 0.33333333  98/295 < slope < 101/300
+    ceiling   (raw * 1 - 3) / 3  raw * 0.33333333 - 1           98/295 < slope < 101/300
+
+    """
+  with_tool(() => {
+    input = "1 0\n4 1\n6 1\n7 2\n301 100\n"
+    expect run_command("fit --decimal -r floor -r ceiling -", input: input)
+      == CommandResult { stdout }
+  })
+}
+
 fn without_decimal_column(stdout: Str) -> Text {
   header = stdout.lines().get(2) else return stdout
   from = header.find_bytes("decimal formula") else panic("the table has the column")
