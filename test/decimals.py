@@ -11,21 +11,25 @@ from against_python import (
     write_samples,
 )
 
-EIGHT_DIGITS = decimal.Context(prec=8, rounding=decimal.ROUND_HALF_UP)
 
-
-def rounded(top, bottom):
-    return EIGHT_DIGITS.divide(top, bottom).normalize(EIGHT_DIGITS)
+def roundings(top, bottom, length):
+    """Returns the nearest number of this length, and then the one on the other side."""
+    nearest, below, above = [
+        (context := decimal.Context(length, mode)).divide(top, bottom).normalize(context)
+        for mode in (decimal.ROUND_HALF_UP, decimal.ROUND_FLOOR, decimal.ROUND_CEILING)
+    ]
+    return nearest, above if nearest == below else below
 
 
 def expected_cell(formula, style, samples, places):
     multiply, add, divide = formula
-    gain, offset = rounded(multiply, divide), rounded(add, divide)
-    written = (Fraction(gain), Fraction(offset), 1)
-    for raw, digits in samples:
-        if digits_of(written, style, places, raw, [(raw, digits)]) != digits:
-            return "none"
-    return f"raw * {gain:f} {'-' if add < 0 else '+'} {offset.copy_abs():f}"
+    for length in range(8, 16):
+        for gain in roundings(multiply, divide, length):
+            for offset in roundings(add, divide, length):
+                written = (Fraction(gain), Fraction(offset), 1)
+                if all(digits_of(written, style, places, r, [(r, d)]) == d for r, d in samples):
+                    return f"raw * {gain:f} {'-' if add < 0 else '+'} {offset.copy_abs():f}"
+    return "none"
 
 
 def table(result):
@@ -60,6 +64,22 @@ def draw_tiny(rng):
     return [(k * divide, k * multiply * 100) for k in (0, 1, 1000)], 2, divide
 
 
+def draw_wide(rng):
+    """A converter of 24 to 56 bits, with readings that need up to 17 digits."""
+    size, places = 2 ** rng.choice([24, 32, 32, 40, 48, 56]), rng.randint(4, 14)
+    formula = (rng.randint(-300, 300), rng.randint(-50, 50) * size, size - 1)
+    style, raws = rng.choice(list(STYLES)), [rng.randrange(size) for _ in range(8)]
+    return [(raw, digits_of(formula, style, places, raw)) for raw in raws], places, size
+
+
+def draw_thirds(rng):
+    """A gain and an offset that never end, with samples right on the edges of their readings."""
+    formula = (rng.randint(-30, 30), rng.randint(-30, 30), rng.choice([3, 6, 7, 9]))
+    style, start = rng.choice(list(STYLES)), rng.choice([-20, -9, 0, 1])
+    raws = [*range(start, start + 20), start + rng.choice([300, 10**9])]
+    return [(raw, digits_of(formula, style, 0, raw)) for raw in raws], 0, 300
+
+
 def check_long_numbers():
     zeros = "0" * 70_000
     large = int(f"1{zeros}")
@@ -69,17 +89,19 @@ def check_long_numbers():
 
 
 def check_many_samples():
-    """0.33333333 misses only the sample that's added at the very end."""
+    """The decimals miss only the samples that are added at the very end."""
     samples = [(raw, raw // 3) for raw in range(150_000) if raw % 3]
     assert check([(0, 0), *samples], 0, ["floor"]) == ["raw * 0.33333333 + 0"]
-    assert check([(0, 0), *samples, (3, 1)], 0, ["floor"]) == ["none"]
+    assert check([(0, 0), *samples, (3, 1)], 0, ["floor"]) == ["raw * 0.33333334 + 0"]
+    assert check([(0, 0), (3, 1), *samples, (-3, -1)], 0, ["floor"]) == ["none"]
 
 
 if __name__ == "__main__":
     if hasattr(sys, "set_int_max_str_digits"):
         sys.set_int_max_str_digits(0)
     rng = random.Random(1)
-    for draw in [draw_scattered, draw_crowded, draw_ties, draw_bowed, draw_round, draw_tiny]:
+    draws = [draw_scattered, draw_crowded, draw_ties, draw_bowed, draw_round, draw_tiny]
+    for draw in [*draws, draw_wide, draw_thirds]:
         cells = [cell for _ in range(60) for cell in check(*draw(rng)[:2])]
         assert cells.count("none") < len(cells) / 2, draw.__name__
     check_long_numbers()
