@@ -91,9 +91,9 @@ conflict. At any other tie, the range covers both sides, and this style's formul
 digit. The style covers exact ties, and not errors that are large enough to move other values.
 
 **Floating-point error in cutting toward zero isn't fully covered,** since toward-zero takes the
-arithmetic to be exact. In floating point, `100 * 0.29` is just under 29, and is cut to 28. Such a
-sample may conflict with the others, and such a value may be marked certain as 29. The same goes for
-floor and ceiling.
+arithmetic to be exact. In floating point, `800 * 0.29` is just under 232, and is cut to 231. Such
+a sample may conflict with the others, and such a value may be marked certain as 232. The same goes
+for floor and ceiling.
 
 ## When nothing fits
 
