@@ -1,11 +1,7 @@
 # Notes
 
 ## Open questions about the spec
-- **What should `--decimal` show when eight digits don't reproduce the samples?** The ticket asks
-  for eight digits, and rule 1 for formulas that give every sample. They clash for
-  `(raw * 1 + 0) / 3` in floor: `raw * 0.33333333 + 0` gives 0 for the sample `3 1`. Rule 1 is kept,
-  so that row's decimal formula is `none`. More digits would mend some such rows, but not this one,
-  which needs its gain rounded up. Should it try those, or show the eight digits with a warning?
+None.
 
 ## Rules that must always hold
 1. A formula that I'm offered reproduces every accepted sample, digit for digit. That goes for a
@@ -28,7 +24,8 @@
 7. `--decimal` only adds its column. The other columns, standard error and the exit code are as they
    are without it.
 8. A decimal formula's gain and offset are plain decimals, never with an exponent, however large or
-   small they are.
+   small they are. They're the nearest at eight significant digits, whenever those give every
+   accepted sample.
 
 ## Other rules
 - Samples need at least two different raw values, or the file is refused. Two different readings of
@@ -57,12 +54,11 @@
 - A slope is simplest in the display's own units, such as volts, and not in units of its last digit.
   Of several whole numbers, the nearest to zero is chosen. The number to add is then the simplest
   that fits, and if it's a fraction, all three numbers are multiplied by its denominator.
-- A decimal formula's gain is multiply / divide, and its offset add / divide, from that row's
-  simplest formula. Each is rounded to eight significant digits, with a tie going away from zero,
-  even before the point, so 123456789 is `123456790`. No zero trails after a point, and a number
-  below one starts with `0.`. Signs go as in the simplest formula.
-- The decimal formula is `none` if the row's samples conflict, or if it would miss an accepted
-  sample when it's worked out exactly and rounded in the row's style. `convert` refuses `--decimal`.
+- A decimal formula's digits are significant ones even before the point, so at eight, 123456789 is
+  `123456790`, or the other way `123456780`. No zero trails after a point, and a number below one
+  starts with `0.`. Signs go as in the simplest formula.
+- "The other way" is the number of that length on the far side of the exact value. So 0.999999996
+  is `1`, or the other way `0.99999999`.
 - If several offers share the smallest divisor, `convert` uses the first in the table's order.
 - `convert` refuses one file or pipe as both SAMPLES and VALUES, under any two of its names. A file
   of values may be empty, and then gives just the header.

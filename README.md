@@ -43,14 +43,22 @@ and changes nothing else. `convert` refuses it.
     half-away  (raw * 1 - 320) / 8    raw * 0.125 - 40         631/5050 <= slope < 849/6790
     half-even  (raw * 6 - 1919) / 48  raw * 0.125 - 39.979167  631/5050 < slope < 849/6790
 
-The gain is multiply / divide, and the offset is add / divide. Each is rounded to eight significant
-digits, with a tie going away from zero, and is never written with an exponent.
+The gain is multiply / divide, and the offset is add / divide. They're rounded to 8 significant
+digits, then 9, and so on up to 15, and at each length these pairs are tried in order:
+1. the nearest gain and the nearest offset, with a tie going away from zero
+2. the nearest gain, and the offset rounded the other way
+3. the gain rounded the other way, and the nearest offset
+4. both rounded the other way
 
-**The column has `none` if the samples conflict, and also if those decimals would miss a sample.**
-In floor, `(raw * 1 + 0) / 3` gives the sample `3 1`, but `raw * 0.33333333 + 0` gives 0, so it isn't
-offered. Another row may still have one. A decimal formula that's shown gives every accepted sample,
-when it's worked out exactly and rounded in its row's style. At other raw values it can differ from
-the simplest formula, and software that uses floating point can differ even at a sample.
+A number that's exact at that length stays as it is. The first pair that gives every accepted sample
+is shown, and never with an exponent. In floor, `(raw * 1 + 0) / 3` gives the sample `3 1`, which
+`raw * 0.33333333 + 0` would miss, so the column has `raw * 0.33333334 + 0`.
+
+**The column has `none` if the samples conflict, or if none of those pairs gives them all.** That
+happens if they need more than 15 digits, or if the floor example also has the sample `-3 -1`. Other
+decimals might still fit, and another row may have a pair. A decimal formula is checked by working
+it out exactly, and rounding in its row's style. At other raw values it can differ from the simplest
+formula, and software that uses floating point can differ even at a sample.
 
 ## Converting the rest
 Give one raw value on each line. One of the two files can be `-`, for standard input.
@@ -164,11 +172,12 @@ Proved:
   NEL, U+2028 or U+2029.
 - A reading is written with exactly its digits and places, and reads back the same. The text of a
   formula has its three numbers, and a CSV row has the right numbers and status in its columns.
-- A decimal formula's gain and offset are the simplest formula's, rounded to eight significant
-  digits with a tie going away from zero. They're written as plain decimals, with the right signs
-  and no zero trailing after a point.
+- A decimal formula's gain and offset are the simplest formula's, rounded to 8 to 15 significant
+  digits. They're written as plain decimals, with the right signs and no zero trailing after a
+  point.
 - A decimal formula that's shown fits, in its row's style. That's in exact arithmetic, and not in
-  floating point. A row that has a simplest formula shows `none` only if its decimals wouldn't fit.
+  floating point. It's the first pair that does, in the order above, so it's the nearest at eight
+  digits whenever that fits. A row that has a simplest formula shows `none` only if no pair fits.
 
 Checked on every run, by checks that are proved right. If one failed, the program would stop rather
 than give that answer:

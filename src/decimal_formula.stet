@@ -5,14 +5,33 @@ import ./fraction { Fraction }
 import ./reading { Reading }
 import ./recovery { Recovery }
 import ./rounding { Style }
-import ./significant { has_no_trailing_zero, is_rounding_of, to_eight_digits }
+import ./significant { Length, Way, has_no_trailing_zero, is_rounding_of, to_length }
 
 // Stands for raw * gain + offset.
 pub data DecimalFormula { gain: Reading, offset: Reading }
 
-pub spec fn DecimalFormula.is_rounding_of(self, formula: Formula) -> Bool {
-  is_rounding_of(@gain, formula.multiply.value(), formula.divide.value())
-    and is_rounding_of(@offset, formula.add.value(), formula.divide.value())
+// How many significant digits to give the gain and the offset, and which way to round each.
+data Recipe { length: Length, gain: Way, offset: Way }
+
+// Recipes are tried from the lowest rank up.
+spec fn Recipe.rank(self) -> Int {
+  4 * (@length - 8)
+    + (if @gain is :other { 2 } else { 0 })
+    + (if @offset is :other { 1 } else { 0 })
+}
+
+fn Recipe.with_rank(rank: Int) -> Recipe {
+  require 0 <= rank < 32
+
+  claim every recipe: Recipe { (recipe.rank() == rank) == (recipe == result) }
+
+  Recipe { length: 8 + rank / 4, gain: Way.all[rank / 2 % 2], offset: Way.all[rank % 2] }
+}
+
+spec fn DecimalFormula.is_rounding_of(self, formula: Formula, recipe: Recipe) -> Bool {
+  divide = formula.divide.value()
+  is_rounding_of(@gain, formula.multiply.value(), divide, recipe.length, recipe.gain)
+    and is_rounding_of(@offset, formula.add.value(), divide, recipe.length, recipe.offset)
     and has_no_trailing_zero(@gain)
     and has_no_trailing_zero(@offset)
 }
@@ -26,12 +45,14 @@ pub spec fn DecimalFormula.in_digits(self, places: Int) -> Candidate {
   }
 }
 
-fn DecimalFormula.of(formula: Formula) -> DecimalFormula {
-  claim result.is_rounding_of(formula)
+fn DecimalFormula.of(formula: Formula, recipe: Recipe) -> DecimalFormula {
+  claim result.is_rounding_of(formula, recipe)
 
+  gain = Fraction { top: formula.multiply, bottom: formula.divide }
+  offset = Fraction { top: formula.add, bottom: formula.divide }
   DecimalFormula {
-    gain: to_eight_digits(Fraction { top: formula.multiply, bottom: formula.divide }),
-    offset: to_eight_digits(Fraction { top: formula.add, bottom: formula.divide }),
+    gain: to_length(gain, recipe.length, recipe.gain),
+    offset: to_length(offset, recipe.length, recipe.offset),
   }
 }
 
@@ -46,21 +67,45 @@ fn DecimalFormula.as_written(self) -> Formula {
   }
 }
 
-// Returns none if eight digits aren't enough to reproduce the samples in this style.
+spec fn DecimalFormula.fits(self, recovery: Recovery, style: Style) -> Bool {
+  @in_digits(recovery.places).prints_each(style, recovery.samples)
+}
+
+// Returns the first decimals that reproduce the samples in this style, or none if no recipe's do.
 pub fn in_decimals(recovery: Recovery, style: Style, formula: Formula) -> DecimalFormula? {
+  claim if result is some(given) { given.fits(recovery, style) }
   claim if result is some(given) {
-    given.is_rounding_of(formula)
-      and given.in_digits(recovery.places).prints_each(style, recovery.samples)
+    any recipe: Recipe {
+      given.is_rounding_of(formula, recipe)
+        and given == DecimalFormula.of(formula, recipe)
+        and every earlier: Recipe {
+          if earlier.rank() < recipe.rank() {
+            not DecimalFormula.of(formula, earlier).fits(recovery, style)
+          }
+        }
+    }
   }
 
   claim if result is none {
-    not DecimalFormula.of(formula).in_digits(recovery.places).prints_each(style, recovery.samples)
+    every recipe: Recipe { not DecimalFormula.of(formula, recipe).fits(recovery, style) }
   }
 
-  decimals = DecimalFormula.of(formula)
-  if not decimals.as_written().times(recovery.scale).reproduces(style, recovery.samples) {
-    return none
+  // No row gets more digits, or a number that's further off, unless it needs them.
+  spec plainest = DecimalFormula.of(formula, Recipe { length: 8, gain: :nearest, offset: :nearest })
+  claim if plainest.fits(recovery, style) { result == plainest }
+
+  for rank in 0..32 {
+    invariant every earlier: Recipe {
+      if earlier.rank() < rank {
+        not DecimalFormula.of(formula, earlier).fits(recovery, style)
+      }
+    }
+
+    decimals = DecimalFormula.of(formula, Recipe.with_rank(rank))
+    if decimals.as_written().times(recovery.scale).reproduces(style, recovery.samples) {
+      return decimals
+    }
   }
 
-  decimals
+  none
 }

@@ -16,7 +16,8 @@ import ./rounding { Style }
 data Options {
   rounding: List<Style>,  // try only this rounding style, and half-either only if it's named
   misprints: Allowance?,  // if samples conflict, allow for up to N wrong ones, and set them aside
-  decimal: Bool,  // with fit, show each formula in decimals too, if eight digits give every sample
+  // with fit, show each formula in decimals too, if 8 to 15 digits give every sample
+  decimal: Bool,
   command: Command,
 } where not decimal or command is :fit(_), "--decimal is only for fit"
 

@@ -625,7 +625,7 @@ test "a decimal formula that would miss a sample isn't given" with scenarios {
     6 samples, rounded to 0 decimal places
 
     rounding  simplest formula   decimal formula                what fits
-    floor     (raw * 1 + 0) / 3  none                           99/298 < slope < 101/300
+    floor     (raw * 1 + 0) / 3  raw * 0.33333334 + 0           99/298 < slope < 101/300
     ceiling   (raw * 1 - 2) / 3  raw * 0.33333333 - 0.66666667  99/298 < slope < 101/300
 
     """

@@ -1,36 +1,58 @@
-// Rounds a fraction to eight significant digits.
+// Rounds a fraction to a number of significant digits.
 import big { Integer, power }
 import ./fraction { Fraction }
 import ./reading { Reading }
 import ./rounding { Style }
 
-// Whether top / bottom has eight digits before its point, once that's moved right by `shift`
-// places. A power whose exponent is negative counts as 1, so the shift may be negative too.
-spec fn has_eight_digits(top: Int, bottom: Int, shift: Int) -> Bool {
-  unit = bottom * power(10, -shift)
-  10_000_000 * unit <= top.abs() * power(10, shift) < 100_000_000 * unit
+pub type Length = Int where 8 <= it <= 15
+
+// Which of the two numbers on either side of a fraction to take. At a tie, the nearest is the one
+// that's further from zero. If the fraction is exact, both ways leave it as it is.
+pub type Way = nearest | other
+
+// Whether this way takes top / bottom to the whole number `digits`.
+spec fn Way.rounds(self, top: Int, bottom: Int, digits: Int) -> Bool {
+  is_nearest = Style.half_away.rounds(top, bottom, digits)
+  error = (digits * bottom - top).abs()
+  if self is :nearest { is_nearest } else { error == 0 or (error < bottom and not is_nearest) }
 }
 
-// Whether `number` is top / bottom to eight significant digits, with a tie going away from zero.
-pub spec fn is_rounding_of(number: Reading, top: Int, bottom: Int) -> Bool {
+// Whether top / bottom has `length` digits before its point, once that's moved right by `shift`
+// places. A power whose exponent is negative counts as 1, so the shift may be negative too.
+spec fn has_length(top: Int, bottom: Int, shift: Int, length: Int) -> Bool {
+  least = power(10, length - 1) * bottom * power(10, -shift)
+  least <= top.abs() * power(10, shift) < 10 * least
+}
+
+// Whether `number` is top / bottom to `length` significant digits, rounded this way.
+pub spec fn is_rounding_of(number: Reading, top: Int, bottom: Int, length: Int, way: Way) -> Bool {
   if top == 0 { return number.digits.value() == 0 }
   any shift: Int {
-    any digits: Integer { is_rounding_at(number, top, bottom, shift, digits.value()) }
+    any digits: Integer {
+      has_length(top, bottom, shift, length)
+        and is_rounding_at(number, top, bottom, way, shift, digits.value())
+    }
   }
 }
 
-// The same, where the point was moved by `shift`, to round to `digits`, and then moved back.
-spec fn is_rounding_at(number: Reading, top: Int, bottom: Int, shift: Int, digits: Int) -> Bool {
+// Whether the point was moved by `shift`, to round to `digits`, and then moved back.
+spec fn is_rounding_at(
+  number: Reading,
+  top: Int,
+  bottom: Int,
+  way: Way,
+  shift: Int,
+  digits: Int,
+) -> Bool {
   (up, down) = (power(10, shift), power(10, -shift))
-  has_eight_digits(top, bottom, shift)
-    and Style.half_away.rounds(top * up, bottom * down, digits)
+  way.rounds(top * up, bottom * down, digits)
     and number.digits.value() * up == digits * down * power(10, number.places)
 }
 
-// Whether `number` is off top / bottom by at most one part in 20 million.
-pub spec fn is_close_to(number: Reading, top: Int, bottom: Int) -> Bool {
+// Whether `number` is off top / bottom by at most one part in `parts`.
+pub spec fn is_close_to(number: Reading, top: Int, bottom: Int, parts: Int) -> Bool {
   exact = top * power(10, number.places)
-  20_000_000 * (number.digits.value() * bottom - exact).abs() <= exact.abs()
+  parts * (number.digits.value() * bottom - exact).abs() <= exact.abs()
 }
 
 pub spec fn has_no_trailing_zero(number: Reading) -> Bool {
@@ -49,17 +71,17 @@ fn shifted(value: Fraction, shift: Int) -> Fraction {
   Fraction { top: value.top.mul(tens(shift)), bottom: value.bottom.mul(tens(-shift)) }
 }
 
-// Returns the shift that leaves eight digits before the point, unless the value is zero.
-fn shift_to_eight_digits(value: Fraction) -> Int {
+// Returns the shift that leaves `length` digits before the point, unless the value is zero.
+fn shift_to_length(value: Fraction, length: Length) -> Int {
   claim if not value.top.is_zero() {
-    has_eight_digits(value.top.value(), value.bottom.value(), result)
+    has_length(value.top.value(), value.bottom.value(), result, length)
   }
 
-  // The lengths of the two numbers give a shift that leaves seven digits or eight.
-  shift = 7 - value.top.magnitude.decimal().size + value.bottom.magnitude.decimal().size
-  proof lengths_give_the_shift(value.top.magnitude.value(), value.bottom.value(), shift)
+  // The lengths of the two numbers give a shift that leaves that many digits, or one fewer.
+  shift = length - 1 - value.top.magnitude.decimal().size + value.bottom.magnitude.decimal().size
+  proof lengths_give_the_shift(value.top.magnitude.value(), value.bottom.value(), shift, length)
   Fraction { top, bottom } = shifted(value, shift)
-  if top.abs().compare(bottom.mul_int(10_000_000)) < 0 { shift + 1 } else { shift }
+  if top.abs().compare(bottom.mul(tens(length - 1))) < 0 { shift + 1 } else { shift }
 }
 
 fn without_trailing_zeros(take number: Reading) -> Reading {
@@ -78,23 +100,31 @@ fn without_trailing_zeros(take number: Reading) -> Reading {
   number
 }
 
-// A tie goes away from zero, and the result has no more places than it needs.
-pub fn to_eight_digits(value: Fraction) -> Reading {
+fn Way.round(self, value: Fraction) -> Integer {
+  claim @rounds(value.top.value(), value.bottom.value(), result.value())
+
+  nearest = Style.half_away.round(value)
+  if self is :nearest { return nearest }
+  nearest.add_int(value.top.compare(nearest.mul(value.bottom)))
+}
+
+// The result has no more places than it needs.
+pub fn to_length(value: Fraction, length: Length, way: Way) -> Reading {
   spec top = value.top.value()
   spec bottom = value.bottom.value()
 
-  claim is_rounding_of(result, top, bottom)
+  claim is_rounding_of(result, top, bottom, length, way)
   claim has_no_trailing_zero(result)
 
   // So no number changes its sign or is lost as zero, however small it is.
-  claim is_close_to(result, top, bottom)
+  claim is_close_to(result, top, bottom, if way is :nearest { 20_000_000 } else { 10_000_000 })
 
   if value.top.is_zero() { return Reading { digits: value.top, places: 0 } }
-  shift = shift_to_eight_digits(value)
-  digits = Style.half_away.round(shifted(value, shift))
+  shift = shift_to_length(value, length)
+  digits = way.round(shifted(value, shift))
   number =
     without_trailing_zeros(Reading { digits: digits.mul(tens(-shift)), places: max(shift, 0) })
-  proof rounding_is_close(number, top, bottom, shift, digits.value())
+  proof rounding_is_close(number, top, bottom, length, way, shift, digits.value())
   number
 }
 
@@ -107,14 +137,15 @@ proof fn length_gives_the_size(n: Int) {
   if n >= 10 { length_gives_the_size(n / 10) }
 }
 
-proof fn lengths_give_the_shift(top: Int, bottom: Int, shift: Int) {
-  require top >= 0, bottom > 0, shift == 7 - decimal(top).size + decimal(bottom).size
+proof fn lengths_give_the_shift(top: Int, bottom: Int, shift: Int, length: Length) {
+  require top >= 0, bottom > 0, shift == length - 1 - decimal(top).size + decimal(bottom).size
 
   spec up = power(10, shift)
   spec down = power(10, -shift)
+  spec least = power(10, length - 1)
 
   claim if top > 0 {
-    1_000_000 * bottom * down <= top * up < 100_000_000 * bottom * down
+    least * bottom * down <= 10 * top * up and top * up < 10 * least * bottom * down
   }
 
   if top > 0 {
@@ -123,24 +154,35 @@ proof fn lengths_give_the_shift(top: Int, bottom: Int, shift: Int) {
     length_gives_the_size(bottom)  // Each is within a factor of ten of its power.
     big.exponents_add(10, a, max(shift, 0))
     big.exponents_add(10, b, max(-shift, 0))
-    big.exponents_add(10, b + max(-shift, 0), 7)
+    big.exponents_add(10, b + max(-shift, 0), length - 1)
 
-    // The shift puts those two powers exactly seven digits apart.
-    prove power(10, a) * up == 10_000_000 * power(10, b) * down
+    // The shift puts those two powers exactly length - 1 digits apart.
+    prove power(10, a) * up == least * power(10, b) * down
     prove power(10, a) * up <= top * up < 10 * power(10, a) * up
     prove power(10, b) * down <= bottom * down < 10 * power(10, b) * down
   }
 }
 
-proof fn rounding_is_close(number: Reading, top: Int, bottom: Int, shift: Int, digits: Int) {
-  require bottom > 0, is_rounding_at(number, top, bottom, shift, digits)
+proof fn rounding_is_close(
+  number: Reading,
+  top: Int,
+  bottom: Int,
+  length: Length,
+  way: Way,
+  shift: Int,
+  digits: Int,
+) {
+  require bottom > 0, has_length(top, bottom, shift, length)
+  require is_rounding_at(number, top, bottom, way, shift, digits)
 
-  claim is_close_to(number, top, bottom)
+  spec parts = if way is :nearest { 20_000_000 } else { 10_000_000 }
+
+  claim is_close_to(number, top, bottom, parts)
 
   spec (up, down, scale) = (power(10, shift), power(10, -shift), power(10, number.places))
   spec error = number.digits.value() * bottom - top * scale
   spec shifted_error = digits * bottom * down - top * up
   prove error * up == shifted_error * scale
-  prove 20_000_000 * shifted_error.abs() * scale <= top.abs() * up * scale
-  prove 20_000_000 * error.abs() * up <= (top * scale).abs() * up
+  prove parts * shifted_error.abs() * scale <= top.abs() * up * scale
+  prove parts * error.abs() * up <= (top * scale).abs() * up
 }

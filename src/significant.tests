@@ -1,7 +1,7 @@
 import ./reading { format_reading }
 
-fn text_of(value: Fraction) -> Text {
-  Reading { digits, places } = to_eight_digits(value)
+fn text_of(value: Fraction, length: Length = 8, way: Way = :nearest) -> Text {
+  Reading { digits, places } = to_length(value, length, way)
   format_reading(digits, places)
 }
 
@@ -26,6 +26,27 @@ test "rounding can carry into a new digit" {
   expect rounded(999_999_995, 1_000_000_000) == "1"
   expect rounded(999_999_994, 1_000_000_000) == "0.99999999"
   expect rounded(-199_999_999, 2) == "-100000000"
+}
+
+test "the other way is on the far side of the fraction, even beside a power of ten" {
+  (top, bottom, other) = each(
+    (1, 3, "0.33333334"),
+    (-2, 3, "-0.66666666"),
+    (1, 4096, "0.00024414062"),
+    (999_999_996, 1_000_000_000, "0.99999999"),
+    (999_999_994, 1_000_000_000, "1"),
+    (1_000_000_004, 1_000_000_000, "1.0000001"),
+    (1_700_000_123, 1, "1700000200"),
+  )
+
+  expect text_of(Fraction.of(top, bottom), 8, :other) == other
+}
+
+test "a number that's exact at its length stays as it is" {
+  way = each(Way.all)
+  expect text_of(Fraction.of(-1, 8), each(8..=15), way) == "-0.125"
+  expect text_of(Fraction.of(1_700_000_123, 1), 10, way) == "1700000123"
+  expect text_of(Fraction.of(0, 3), 15, way) == "0"
 }
 
 test "zeros are dropped only after the point" {
