@@ -1,13 +1,15 @@
 #!/usr/bin/env python3
 """Times --misprints 10 on files of about 100,000 samples, which README.md gives 20 seconds."""
 import collections
+import math
 import os
+import random
 import re
 import resource
 import subprocess
 
-from against_python import EITHER, write_samples
-from speed import calibration_table
+from against_python import EITHER, STYLES, write_samples
+from speed import calibration_table, seconds_to_fit
 
 NOT_ENOUGH = "--misprints 10 is not enough"
 
@@ -44,7 +46,7 @@ def with_last_wrong(samples, count):
 
 
 def known_files():
-    """Each of these once took from half a minute to eight minutes."""
+    """The files that the reviews in REVIEWS.md timed."""
     fifths = [(raw, (4 * raw + 2) // 5) for raw in range(100_000)]
     yield with_last_wrong(fifths, 10)
     yield with_last_wrong(calibration_table(100_000), 10)
@@ -57,6 +59,49 @@ def known_files():
     yield ties + rivals, [EITHER], all_listed(ties[1::10_000] + rivals, "doubtful")
 
 
+def orders(rng, samples):
+    """The last lines of a file are the furthest to read to, so some orders leave them there."""
+    body, end = samples[:-10], samples[-10:]
+    return [samples, samples[::-1], body[::-1] + end, rng.sample(body, len(body)) + end]
+
+
+def draw_readings(rng, size):
+    """A sweep or a log of a lost program, which needn't have had a formula that the tool covers."""
+    raws = rng.choice([
+        range(size),
+        range(-size // 2, size // 2),
+        sorted(rng.sample(range(2**32), size)),
+        sorted(rng.choices(range(rng.choice([20, 256])), k=size)),
+    ])
+    slope = rng.choice([0.05, 0.5, -1.8, rng.uniform(-3, 3)])
+    bow = 10 ** rng.uniform(-4, 0.7) / (raws[-1] - raws[0]) ** 2
+    printed = rng.choice([
+        lambda raw: round(raw * slope),
+        lambda raw: int(raw * slope) + 32,
+        lambda raw: round(min(raw, raws[-50]) * slope),
+        lambda raw: math.floor(raw * slope + bow * raw**2),
+        lambda raw: (raw + raw // 7 % 2) // 2,  # Its ties go both ways.
+        lambda raw: (raw + rng.randint(0, 1)) // 2,  # So do these, even for one raw value.
+    ])
+    return [(raw, printed(raw)) for raw in raws]
+
+
+def check_drawn_file(rng, seconds):
+    """In any order, it's quick, and the same samples are set aside."""
+    samples, count = draw_readings(rng, 40_000), rng.choice([5, 10, 10, 11])
+    errors = rng.choice([[-1, 1], [500]])
+    sources = rng.choice([samples[-count:], rng.sample(samples, count)])
+    samples += [(raw + rng.randint(0, 1), digits + rng.choice(errors)) for raw, digits in sources]
+    named = rng.choice([[], [], [EITHER], [*STYLES, EITHER]])
+    first, second = rng.sample(orders(rng, samples), 2)
+    assert fit_within(seconds, first, named) == fit_within(seconds, second, named), samples[-count:]
+
+
 if __name__ == "__main__":
+    rng = random.Random(1)
+    limit = math.ceil(seconds_to_fit((raw, raw) for raw in range(1_000_000)))
+    for _ in range(20):
+        check_drawn_file(rng, limit)
     for samples, named, expected in known_files():
-        assert fit_within(20, samples, named) == expected, samples[-1]
+        for ordered in orders(rng, samples):
+            assert fit_within(20, ordered, named) == expected, ordered[-1]
