@@ -148,8 +148,12 @@ that applies:
 2. Every choice has more than N samples.
 3. The accepted samples wouldn't have two different raw values.
 
-With N as 10, 1,000 samples take a second or so at most. The time grows with the samples, to about
-20 seconds for 100,000 with ten typos.
+With N as 10, 1,000 samples take a second or so at most. 100,000 usually take a second or two, and
+about 20 at most, in any order of lines, with repeats or with many smallest choices. A million with
+ten typos take about 7. Two kinds of file are slower, and are slow without `--misprints` too:
+- Very many samples on a smooth curve that's within a digit or so of a line, with raw values of about
+  40 bits or more. 100,000 of those can take a minute or two.
+- Numbers with thousands of digits. Two samples of 16,000 digits take about half a minute.
 
 ## What's proved and what's tested
 The proofs cover samples and formulas of any size, in runs that reach an answer. Every sample is
@@ -207,7 +211,7 @@ Proved to follow from those two checks:
 
 Only tested, mostly against two slow models, one of them in Python:
 - That it reaches an answer, with no failed check, no crash and no endless loop, and how long that
-  takes. REVIEWS.md has files on which `--misprints` takes minutes.
+  takes.
 - Reading the options, refusing one input as both files, splitting a file into numbered lines, and
   passing on each line and each value in order. The proofs begin with one line's bytes.
 - That the advice on floating point covers programs that round to the nearest or cut toward zero.

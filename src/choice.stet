@@ -1,8 +1,9 @@
 // Finds the smallest choices. A choice is a set of samples without which a formula fits the rest.
 import big { Integer }
 import ./formula { Candidate, Sample }
-import ./region { intersect, is_conflict }
+import ./region { is_conflict }
 import ./rounding { Style }
+import ./shortlist { Shortlist }
 
 // A sample without its line. Lines that have the same pair count once, and go or stay together.
 pub data Pair { raw: Integer, reading: Integer }
@@ -22,7 +23,7 @@ pub spec fn rest_of(samples: [Sample], choice: [Frozen<Pair>]) -> [Sample] {
   samples.filter(sample => not includes(choice, sample))
 }
 
-spec fn fits_without(style: Style, samples: [Sample], choice: [Frozen<Pair>]) -> Bool {
+pub spec fn fits_without(style: Style, samples: [Sample], choice: [Frozen<Pair>]) -> Bool {
   any formula: Candidate { formula.fits(style, rest_of(samples, choice)) }
 }
 
@@ -59,6 +60,16 @@ spec fn Conflict.holds(self, samples: [Sample]) -> Bool {
       any pair in @pairs { choice.has(pair) }
     }
   }
+}
+
+// What the trials so far have found out.
+data Knowledge { conflicts: List<Conflict> = [], shortlists: Map<Style, Shortlist> = Map() }
+
+spec fn Knowledge.holds(self, samples: [Sample]) -> Bool {
+  (every conflict in @conflicts { conflict.holds(samples) })
+    and every style, shortlist in @shortlists {
+      shortlist.style == style and shortlist.is_of(samples)
+    }
 }
 
 // An attempt to fit the samples in one style, without some of them.
@@ -120,7 +131,7 @@ pub fn smallest_choices(styles: [Style], samples: [Sample], limit: Size) -> List
     }
   }
 
-  var known = List<Conflict>()
+  var known = Knowledge {}
   var trials = styles.map(style => Trial { style, left_out: [] })
   for size in 0..limit + 1 {
     invariant needs_at_least(styles, samples, size)
@@ -142,15 +153,10 @@ pub fn smallest_choices(styles: [Style], samples: [Sample], limit: Size) -> List
 // `choices` are from the trials that fit, and `next` are the trials that follow the others.
 data Results { choices: List<Pairs>, next: List<Trial> }
 
-fn try_each(
-  edit known: List<Conflict>,
-  samples: [Sample],
-  trials: [Trial],
-  is_last: Bool,
-) -> Results {
-  proved require every conflict in known { conflict.holds(samples) }
+fn try_each(edit known: Knowledge, samples: [Sample], trials: [Trial], is_last: Bool) -> Results {
+  proved require known.holds(samples)
 
-  claim every conflict in known { conflict.holds(samples) }
+  claim known.holds(samples)
   claim every choice in result.choices {
     any trial in trials { trial.left_out == choice and trial.fits(samples) }
   }
@@ -225,19 +231,23 @@ fn is_before(a: Pair, b: Pair) -> Bool {
 
 // Returns a conflict among the samples that the trial keeps, or none if a formula fits them.
 //
-// Going through the samples is the slow part, so that's only done if the trial breaks up every
-// known conflict. By the skew form of Bollobás's theorem on pairs of sets, a style then gathers at
-// most 286 conflicts, which is 13 choose 3, in the 88,573 trials that a limit of 10 can take.
-fn find_conflict(edit known: List<Conflict>, samples: [Sample], trial: Trial) -> Conflict? {
-  proved require every conflict in known { conflict.holds(samples) }
+// The shortlist is only asked if the trial breaks up every known conflict. By the skew form of
+// Bollobás's theorem on pairs of sets, a style then gathers at most 286 conflicts, which is 13
+// choose 3, in the 88,573 trials that a limit of 10 can take.
+fn find_conflict(edit known: Knowledge, samples: [Sample], trial: Trial) -> Conflict? {
+  proved require known.holds(samples)
 
-  claim every conflict in known { conflict.holds(samples) }
+  claim known.holds(samples)
   claim (result is none) == trial.fits(samples)
   claim if result is some(conflict) { conflict.holds(samples) and trial.keeps(conflict) }
 
-  if known.last_where(conflict => trial.keeps(conflict)) is some(conflict) { return conflict }
-  rest = samples.filter(sample => not trial.left_out.has(pair_of(sample)))
-  :conflict(group) = intersect(trial.style, rest) else return none
+  if known.conflicts.last_where(conflict => trial.keeps(conflict)) is some(conflict) {
+    return conflict
+  }
+
+  edit shortlist =
+    known.shortlists.get_or_insert_by(trial.style, () => Shortlist(trial.style, samples))
+  group = try shortlist.find_conflict(samples, trial.left_out)
   conflict = Conflict { style: trial.style, pairs: group.map(sample => pair_of(sample)) }
   prove every choice: Pairs {
     if fits_without(trial.style, samples, choice) {
@@ -247,7 +257,7 @@ fn find_conflict(edit known: List<Conflict>, samples: [Sample], trial: Trial) ->
     breaks_up(trial.style, samples, choice, group)
   }
 
-  known.push(conflict)
+  known.conflicts.push(conflict)
   conflict
 }
 

@@ -41,7 +41,6 @@ pub fn forms_polygon(fences: [Fence]) -> Bool {
     return false
   }
 
-  var middle: Formula? = none
   for at, fence in fences {
     invariant every done in 0..at {
       is_edge(fences, fences[done])
@@ -62,10 +61,19 @@ pub fn forms_polygon(fences: [Fence]) -> Bool {
     }
 
     prove fence.margin(along.candidate()) == 0
-    middle = if middle is some(earlier) { mediant(earlier, start) } else { start }
   }
 
-  middle is some(inside) and is_reached(fences, first_high, inside, false)
+  middle_of(fences) is some(inside) and is_reached(fences, first_high, inside, false)
+}
+
+// Returns a weighted mean of a polygon's corners, which is inside it even if its edges are open.
+pub fn middle_of(fences: [Fence]) -> Formula? {
+  var middle = try crossing(try fences.last(), fences[0])
+  for at in 1..fences.size {
+    middle = mediant(middle, try crossing(fences[at - 1], fences[at]))
+  }
+
+  middle
 }
 
 // Returns the formula that's exactly on both fences, or none if they have the same raw value.

@@ -1,7 +1,8 @@
 // Decides which samples --misprints sets aside, or why it can't help.
 import big { Integer }
 import ./choice {
-  Pairs, includes, is_choice, is_smallest, needs_at_least, pair_of, rest_of, smallest_choices,
+  Pair, Pairs, has_same_pairs, includes, is_choice, is_smallest, needs_at_least, pair_of, rest_of,
+  smallest_choices,
 }
 import ./conversion { convert }
 import ./formula { Candidate, Sample }
@@ -147,6 +148,7 @@ fn select(named: [Style], samples: [Sample], allowance: Allowance) -> Selection 
   }
 
   if choices.is_empty() { fail Obstacle.not_enough(allowance) }
+  suspects = pairs_in_any(choices)
   var accepted = List<Sample>(), set_aside = List<Reject>()
   for at, sample in samples {
     invariant accepted == samples[..at].filter(done => not is_in_any(styles, samples, done))
@@ -154,9 +156,10 @@ fn select(named: [Style], samples: [Sample], allowance: Allowance) -> Selection 
       == samples[..at].filter(done => is_in_any(styles, samples, done))
 
     pair = pair_of(sample)
-    prove choices.any(choice => choice.has(pair)) == is_in_any(styles, samples, sample)
+    proof found_choices_decide(styles, samples, choices, sample)
+    prove suspects.has(pair) == is_in_any(styles, samples, sample)
     prove choices.all(choice => choice.has(pair)) == is_in_all(styles, samples, sample)
-    if choices.any(choice => choice.has(pair)) {
+    if suspects.has(pair) {
       set_aside.push(Reject { sample, is_misprint: choices.all(choice => choice.has(pair)) })
     } else {
       accepted.push(sample)
@@ -166,6 +169,30 @@ fn select(named: [Style], samples: [Sample], allowance: Allowance) -> Selection 
   if accepted.all(sample => sample.raw == accepted[0].raw) { fail Obstacle.too_few }
   proof fewer_still_fit(styles, rest_of(samples, choices[0]), accepted)
   Selection { accepted, set_aside }
+}
+
+// There can be over a thousand choices, which are too many to search for each line.
+fn pairs_in_any(choices: [Pairs]) -> Set<Frozen<Pair>> {
+  claim every pair: Frozen<Pair> {
+    result.has(pair) == any choice in choices { choice.has(pair) }
+  }
+
+  var pairs = Set<Frozen<Pair>>()
+  for choice in choices { pairs.extend(choice) }
+  pairs
+}
+
+// Each smallest choice is among those that were found, though perhaps in another order.
+proof fn found_choices_decide(styles: [Style], samples: [Sample], found: [Pairs], sample: Sample) {
+  require every own in found { is_smallest(styles, samples, own) }
+  require every choice: Pairs {
+    if is_smallest(styles, samples, choice) {
+      any own in found { has_same_pairs(own, choice) }
+    }
+  }
+
+  claim is_in_any(styles, samples, sample) == any own in found { own.has(pair_of(sample)) }
+  claim is_in_all(styles, samples, sample) == every own in found { own.has(pair_of(sample)) }
 }
 
 // Whichever smallest choice holds the real typos, and whichever formula the lost program had, what

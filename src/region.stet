@@ -1,9 +1,9 @@
 // Intersects the samples' inequalities. The slopes and offsets that satisfy them all form a convex
 // polygon, which may be as thin as a segment or a point, and may leave out some of its edges.
 import big { Integer }
-import ./corner { forms_polygon, is_corner, is_edge, is_polygon, steps_inside }
+import ./corner { forms_polygon, is_corner, is_edge, is_polygon, middle_of, steps_inside }
 import ./fence { Fence, all_admit, gap, implied_limit, keeps_to, reaches, slope_limit }
-import ./formula { Candidate, Sample }
+import ./formula { Candidate, Formula, Sample }
 import ./fraction { Fraction, Interval, Limit, Positive, Side, product_sign }
 import ./printed { find_rivals }
 import ./rounding { Style }
@@ -98,6 +98,9 @@ pub fn Region.slopes(self) -> Interval {
     high: slope_limit(steepest.0, steepest.1),
   }
 }
+
+// Returns one of the region's formulas. With long numbers, that's far quicker than the simplest.
+pub fn Region.middle(self) -> Formula { middle_of(@fences) else panic("a region has corners") }
 
 // Returns the values of `add` that put scale * (raw * slope.top + add) / slope.bottom in the
 // region.

@@ -1,0 +1,156 @@
+// Decides whether a long file fits without a few of its samples, and seldom reads all of it.
+//
+// A conflict among some of the samples is a conflict among them all, so only a shortlist is
+// intersected. If that fits, one of its formulas is tried on the whole file. Either it misses no
+// other sample, which is remembered, or some that it misses join the shortlist.
+import big { Integer }
+import ./choice { Pair, fits_without, includes, pair_of, rest_of }
+import ./formula { Candidate, Formula, Sample, agrees_with }
+import ./printed { samples_by_raw }
+import ./region { Region, intersect, is_conflict }
+import ./rounding { Style }
+
+// How many misses join at once. More would save passes over the file, but slow every intersection.
+const batch_size = 16
+
+pub type Shortlist {
+  pub readonly style: Style,
+  listed: Map<Frozen<Pair>, Sample>,  // One line stands for all that repeat it.
+  cleared: List<Formula>,             // Each gives every sample that isn't listed.
+}
+
+spec fn Shortlist.lists(self, sample: Sample) -> Bool { @listed.has(pair_of(sample)) }
+
+// Whether it can stand in for these samples.
+pub spec fn Shortlist.is_of(self, samples: [Sample]) -> Bool {
+  (every pair, sample in @listed { pair == pair_of(sample) and samples.has(sample) })
+    and every sample in samples {
+      @lists(sample)
+        or ((@style is not :half_either or agrees_with(samples, sample.raw, sample.reading))
+          and every formula in @cleared {
+            formula.candidate().prints(@style, sample.raw, sample.reading)
+          })
+    }
+}
+
+pub fn Shortlist.new(style: Style, samples: [Sample]) -> Shortlist {
+  claim result.style == style and result.is_of(samples)
+
+  // In half-either, a formula can give both readings of one raw value, and would miss neither.
+  listed = if style is :half_either { all_rivals(samples) } else { Map<Frozen<Pair>, Sample>() }
+  Shortlist { style, listed, cleared: [] }
+}
+
+// Returns the samples whose raw values have more than one reading.
+fn all_rivals(samples: [Sample]) -> Map<Frozen<Pair>, Sample> {
+  claim every pair, sample in result { pair == pair_of(sample) and samples.has(sample) }
+  claim every sample in samples {
+    result.has(pair_of(sample)) or agrees_with(samples, sample.raw, sample.reading)
+  }
+
+  by_raw = samples_by_raw(samples)
+  var rivals = Map<Frozen<Pair>, Sample>()
+  for at, sample in samples {
+    invariant every done in samples[..at] {
+      done.reading == by_raw[done.raw].reading
+        or (rivals.has(pair_of(done)) and rivals.has(pair_of(by_raw[done.raw])))
+    }
+
+    first = by_raw[sample.raw]
+    if first.reading == sample.reading { continue }
+    rivals.put(pair_of(first), first)
+    rivals.put(pair_of(sample), sample)
+  }
+
+  rivals
+}
+
+// Returns a conflict among the samples that aren't left out, or none if a formula fits them.
+pub fn Shortlist.find_conflict(
+  edit self,
+  samples: [Sample],
+  left_out: [Frozen<Pair>],
+) -> List<Sample>? {
+  proved require @is_of(samples)
+
+  claim @style == old @style and @is_of(samples)
+  claim if result is some(group) {
+    is_conflict(@style, group)
+      and every sample in group { samples.has(sample) and not includes(left_out, sample) }
+  } else {
+    fits_without(@style, samples, left_out)
+  }
+
+  loop {
+    kept = @listed.values().filter(sample => not left_out.has(pair_of(sample)))
+    formula = match intersect(@style, kept) {
+      :conflict(group) => return group
+      :region(region) => region.middle()
+      :unbounded => level_with(kept)
+    }
+
+    if @cleared.first_where(cleared => cleared.reproduces(@style, kept)) is some(cleared) {
+      proof rest_fits_too(self, samples, left_out, kept, cleared)
+      return none
+    }
+
+    if not formula.reproduces(@style, kept) { panic("a formula in the region fits its samples") }
+    @try_out(formula, samples)
+  }
+}
+
+// Returns the formula that gives the first sample's reading for every raw value.
+fn level_with(samples: [Sample]) -> Formula {
+  zero = Integer.from_int(0)
+  Formula { multiply: zero, add: samples.first()?.reading else zero, divide: Integer.from_int(1) }
+}
+
+// Clears the formula, or lists some of the samples that it misses. They're taken evenly from all of
+// its misses, so that the next formula misses few of those, whatever the order of the lines.
+fn Shortlist.try_out(edit self, formula: Formula, samples: [Sample]) {
+  proved require @is_of(samples)
+
+  claim @style == old @style and @is_of(samples)
+
+  misses = samples.filter(sample => {
+    not @style.can_round(formula.value_at(sample.raw), sample.reading)
+      and not @listed.has(pair_of(sample))
+  })
+
+  if misses.is_empty() {
+    @cleared.push(formula)
+    return
+  }
+
+  for step in 0..batch_size {
+    sample = misses[step * (misses.size - 1) / (batch_size - 1)]
+    @listed.put(pair_of(sample), sample)
+  }
+}
+
+// Each sample that's left is either the same as one that was kept, or was no trouble to the
+// formula.
+proof fn rest_fits_too(
+  shortlist: Shortlist,
+  samples: [Sample],
+  left_out: [Frozen<Pair>],
+  kept: [Sample],
+  formula: Formula,
+) {
+  require shortlist.is_of(samples), shortlist.cleared.has(formula)
+  require formula.candidate().fits(shortlist.style, kept)
+  require every pair, sample in shortlist.listed { left_out.has(pair) or kept.has(sample) }
+
+  claim fits_without(shortlist.style, samples, left_out)
+
+  spec rest = rest_of(samples, left_out)
+  prove every sample in rest {
+    samples.has(sample)
+      and if shortlist.lists(sample) {
+        any same in kept { same.raw == sample.raw and same.reading == sample.reading }
+      }
+  }
+
+  prove formula.candidate().prints_each(shortlist.style, rest)
+  prove formula.candidate().fits(shortlist.style, rest)
+}
