@@ -150,7 +150,4 @@ proof fn rest_fits_too(
         any same in kept { same.raw == sample.raw and same.reading == sample.reading }
       }
   }
-
-  prove formula.candidate().prints_each(shortlist.style, rest)
-  prove formula.candidate().fits(shortlist.style, rest)
 }

@@ -151,13 +151,15 @@ proof fn lengths_give_the_shift(top: Int, bottom: Int, shift: Int, length: Lengt
   if top > 0 {
     spec (a, b) = (decimal(top).size - 1, decimal(bottom).size - 1)
     length_gives_the_size(top)
-    length_gives_the_size(bottom)  // Each is within a factor of ten of its power.
+    length_gives_the_size(bottom)
     big.exponents_add(10, a, max(shift, 0))
     big.exponents_add(10, b, max(-shift, 0))
     big.exponents_add(10, b + max(-shift, 0), length - 1)
 
     // The shift puts those two powers exactly length - 1 digits apart.
     prove power(10, a) * up == least * power(10, b) * down
+
+    // And each number is within a factor of ten of its power, after the shift too.
     prove power(10, a) * up <= top * up < 10 * power(10, a) * up
     prove power(10, b) * down <= bottom * down < 10 * power(10, b) * down
   }
@@ -182,6 +184,8 @@ proof fn rounding_is_close(
   spec (up, down, scale) = (power(10, shift), power(10, -shift), power(10, number.places))
   spec error = number.digits.value() * bottom - top * scale
   spec shifted_error = digits * bottom * down - top * up
+
+  // Moving the point scales the error and the number alike.
   prove error * up == shifted_error * scale
   prove parts * shifted_error.abs() * scale <= top.abs() * up * scale
   prove parts * error.abs() * up <= (top * scale).abs() * up
