@@ -151,8 +151,8 @@ that applies:
 With N as 10, 1,000 samples take a second or so at most. 100,000 usually take a second or two, and
 about 20 at most, in any order of lines, with repeats or with many smallest choices. A million with
 ten typos take about 7. Two kinds of file are slower, and are slow without `--misprints` too:
-- Very many samples on a smooth curve that's within a digit or so of a line, with raw values of about
-  40 bits or more. 100,000 of those can take a minute or two.
+- Very many samples on a smooth curve that's within a digit or so of a line, with raw values of
+  about 40 bits or more. 100,000 of those can take a minute or two.
 - Numbers with thousands of digits. Two samples of 16,000 digits take about half a minute.
 
 ## What's proved and what's tested
@@ -221,4 +221,4 @@ Only tested, mostly against two slow models, one of them in Python:
   `--decimal` changes nothing but its own column.
 - Wording and printing the messages, and the exit codes. That includes the samples in a conflict,
   where the suggestion of half-either goes, what's said of each line that was set aside, and which
-  message a malformed line gets.
+  message a malformed line gets if it's text.

@@ -39,7 +39,7 @@ Also odd options and encodings, pipes, links, closed streams, a file cut short o
 tool piped into itself, a million samples or values, and `--misprints 10` on 18 kinds of file, each
 with 1,000, 10,000 and 100,000 samples.
 
-### Bug, not yet fixed
+### Bug, since fixed
 1. **`--misprints 10` takes minutes if the wrong samples come at the end of a long file.**
 
        awk 'BEGIN { for (k = 0; k < 100000; k++) print k, int((4*k+2)/5) + 500*(k >= 99990) }' > s
@@ -58,9 +58,10 @@ with 1,000, 10,000 and 100,000 samples.
    The last ends in `--misprints 10 is not enough`. With 1,000 samples, the second kind takes 2.6
    seconds. That's over README.md's "a second or so at most", but within the ticket's ten.
 
-### Questions for the owner
-Each of these looks deliberate, and could hurt a user.
-1. **Should `--decimal` use more digits when eight aren't enough?** This is the open question in
+### Questions for the owner, all since settled
+Each of these looked deliberate, and could hurt a user. The answers were yes to 1 and 4, and no to 2
+and 3.
+1. **Should `--decimal` use more digits when eight aren't enough?** This was the open question in
    NOTES.md. For 24-bit samples with six decimal places, every row was `none` in 34 of 150 drawn files
    with 8 samples, and in 99 of 150 with 200. For 32-bit ones with seven places, it was in all 300.
    The exit code is 0, and nothing says why. Up to 16 bits, it was 3 files in 900.
@@ -90,7 +91,7 @@ Each of these looks deliberate, and could hurt a user.
 - The time of `--misprints 10` on long files with repeats, many equally small choices or the wrong
   kind of formula. Of 1,000 files of 1,000 12-bit samples, none took over 3 of the ticket's 10 seconds.
 
-### Bugs, not yet fixed
+### Bugs, both since fixed
 Both are slow cases, with right answers. They were timed up to three at once on four cores, where a
 million plain samples took 6 seconds.
 
@@ -119,8 +120,8 @@ million plain samples took 6 seconds.
    After `uniq`, the log gives the same formulas in 0.4 seconds. The sweep ends in
    `--misprints 10 is not enough`, and is slow in all three orders.
 
-### Questions for the owner
-Each of these follows the rules as they're written, and could hurt a user.
+### Questions for the owner, both since settled
+Each of these followed the rules as they were written, and could hurt a user. Both answers were yes.
 1. **Should README.md's advice on floating point name toward-zero too?** It says to "add
    `--rounding half-either`, even if other styles fit". But that drops the other five styles, and
    half-either doesn't cover toward-zero below zero. A program that printed `(int)(raw * 0.1)` gives
