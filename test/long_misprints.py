@@ -46,7 +46,7 @@ def with_last_wrong(samples, count):
 
 
 def known_files():
-    """The files that the reviews in REVIEWS.md timed."""
+    """Hard cases: typos at the end, a clamp, repeats, two roundings and 1,024 smallest choices."""
     fifths = [(raw, (4 * raw + 2) // 5) for raw in range(100_000)]
     yield with_last_wrong(fifths, 10)
     yield with_last_wrong(calibration_table(100_000), 10)
