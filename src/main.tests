@@ -3,7 +3,8 @@
 import server/scenarios { CommandResult, run_command, start_command }
 
 // The lost program showed raw / 8 - 40, with ties rounded away from zero.
-pub const oven = "# raw printed\n0 -40.0\n137 -22.9\n322 0.3\n519 24.9\n642 40.3\n1001 85.1\n"
+pub const untitled_oven = "0 -40.0\n137 -22.9\n322 0.3\n519 24.9\n642 40.3\n1001 85.1\n"
+pub const oven = "# raw printed\n{untitled_oven}"
 
 // The lost program showed raw * 0.05 in floating point, so the tie at 129 went up, and at 145 down.
 pub const floats = "129 6.5\n145 7.2\n241 12.1\n275 13.8\n522 26.1\n"
@@ -22,6 +23,8 @@ pub const typos = """
   83 -29.6
 
   """
+
+pub const hint = "if the lost program used floating point, try --rounding half-either, which fits\n"
 
 pub fn with_tool(scene: fn()) {
   scenarios.run(main, autostart: false, files: [("oven", oven), ("floats", floats)], scene)

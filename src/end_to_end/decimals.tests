@@ -1,9 +1,21 @@
 // The option --decimal.
 import server/scenarios { CommandResult, run_command, write_file }
-import ../main { floats, oven, refusal, typos, with_tool }
+import ../main { floats, oven, refusal, typos, untitled_oven, with_tool }
+
+// Returns what `fit --decimal` prints. It has to succeed, and give no message.
+fn decimal_table(samples: Str, options: Str = "") -> Text {
+  var stdout = ""
+  with_tool(() => {
+    result = run_command("fit --decimal {options} -", input: samples)
+    expect result == CommandResult { stdout: result.stdout }
+    stdout = result.stdout
+  })
+
+  stdout
+}
 
 test "--decimal adds a column before what fits" with scenarios {
-  stdout = """
+  expect decimal_table(untitled_oven) == """
     6 samples, rounded to 1 decimal place
 
     rounding     simplest formula       decimal formula          what fits
@@ -14,14 +26,11 @@ test "--decimal adds a column before what fits" with scenarios {
     ceiling      (raw * 3 - 961) / 24   raw * 0.125 - 40.041667  631/5050 < slope < 849/6790
 
     """
-  with_tool(() => {
-    input = "0 -40.0\n137 -22.9\n322 0.3\n519 24.9\n642 40.3\n1001 85.1\n"
-    expect run_command("fit --decimal -", input: input) == CommandResult { stdout }
-  })
 }
 
 test "--decimal counts digits from the first that isn't zero" with scenarios {
-  stdout = """
+  samples = "12 0.010\n517 0.417\n1290 1.040\n2048 1.650\n3333 2.686\n4095 3.300\n"
+  expect decimal_table(samples, "-r half-away -r floor") == """
     6 samples, rounded to 3 decimal places
 
     rounding   simplest formula      decimal formula                      what fits
@@ -29,15 +38,11 @@ test "--decimal counts digits from the first that isn't zero" with scenarios {
     floor      (raw * 3 + 2) / 3723  raw * 0.00080580177 + 0.00053720118  1649/2047000 < slope < 1641/2036000
 
     """
-  with_tool(() => {
-    input = "12 0.010\n517 0.417\n1290 1.040\n2048 1.650\n3333 2.686\n4095 3.300\n"
-    expect run_command("fit --decimal -r half-away -r floor -", input: input)
-      == CommandResult { stdout }
-  })
 }
 
 test "--decimal puts a minus on the gain, and no point in a whole number" with scenarios {
-  stdout = """
+  samples = "0 1500\n10 1300\n25 1000\n100 -500\n"
+  expect decimal_table(samples, "-r half-even -r ceiling") == """
     4 samples, rounded to 0 decimal places
 
     rounding   simplest formula        decimal formula   what fits
@@ -45,43 +50,31 @@ test "--decimal puts a minus on the gain, and no point in a whole number" with s
     ceiling    (raw * -20 + 1500) / 1  raw * -20 + 1500  -2001/100 < slope < -1999/100
 
     """
-  with_tool(() => {
-    input = "0 1500\n10 1300\n25 1000\n100 -500\n"
-    expect run_command("fit --decimal -r half-even -r ceiling -", input: input)
-      == CommandResult { stdout }
-  })
 }
 
 test "--decimal rounds a tie away from zero, and adds an offset of zero" with scenarios {
-  stdout = """
+  samples = "0 0.0000\n100 0.0244\n2048 0.5000\n4096 1.0000\n40960 10.0000\n"
+  expect decimal_table(samples, "-r half-away") == """
     5 samples, rounded to 4 decimal places
 
     rounding   simplest formula      decimal formula          what fits
     half-away  (raw * 1 + 0) / 4096  raw * 0.00024414063 + 0  19951/81720000 < slope < 100001/409600000
 
     """
-  with_tool(() => {
-    input = "0 0.0000\n100 0.0244\n2048 0.5000\n4096 1.0000\n40960 10.0000\n"
-    expect run_command("fit --decimal -r half-away -", input: input) == CommandResult { stdout }
-  })
 }
 
 test "--decimal works in half-either" with scenarios {
-  stdout = """
+  expect decimal_table(floats, "-r half-either") == """
     5 samples, rounded to 1 decimal place
 
     rounding     simplest formula    decimal formula  what fits
     half-either  (raw * 1 + 0) / 20  raw * 0.05 + 0   1/20 <= slope <= 1/20
 
     """
-  with_tool(() => {
-    input = "129 6.5\n145 7.2\n241 12.1\n275 13.8\n522 26.1\n"
-    expect run_command("fit --decimal -r half-either -", input: input) == CommandResult { stdout }
-  })
 }
 
-test "--decimal rounds the gain the other way if the nearest would miss a sample" with scenarios {
-  stdout = """
+test "--decimal rounds the gain the other way just where the nearest would miss" with scenarios {
+  expect decimal_table("0 0\n2 0\n3 1\n100 33\n300 100\n", "-r half-away -r floor") == """
     5 samples, rounded to 0 decimal places
 
     rounding   simplest formula   decimal formula                what fits
@@ -89,15 +82,8 @@ test "--decimal rounds the gain the other way if the nearest would miss a sample
     floor      (raw * 1 + 0) / 3  raw * 0.33333334 + 0           99/298 < slope < 101/300
 
     """
-  with_tool(() => {
-    input = "0 0\n2 0\n3 1\n100 33\n300 100\n"
-    expect run_command("fit --decimal -r half-away -r floor -", input: input)
-      == CommandResult { stdout }
-  })
-}
 
-test "a decimal formula that would miss a sample isn't given" with scenarios {
-  stdout = """
+  expect decimal_table("0 0\n1 0\n2 0\n3 1\n5 1\n300 100\n", "-r floor -r ceiling") == """
     6 samples, rounded to 0 decimal places
 
     rounding  simplest formula   decimal formula                what fits
@@ -105,15 +91,11 @@ test "a decimal formula that would miss a sample isn't given" with scenarios {
     ceiling   (raw * 1 - 2) / 3  raw * 0.33333333 - 0.66666667  99/298 < slope < 101/300
 
     """
-  with_tool(() => {
-    input = "0 0\n1 0\n2 0\n3 1\n5 1\n300 100\n"
-    expect run_command("fit --decimal -r floor -r ceiling -", input: input)
-      == CommandResult { stdout }
-  })
 }
 
 test "--decimal can round both numbers the other way" with scenarios {
-  stdout = """
+  samples = "1 0\n4 1\n6 1\n7 2\n301 100\n"
+  expect decimal_table(samples, "-r floor -r ceiling") == """
     5 samples, rounded to 0 decimal places
 
     rounding  simplest formula   decimal formula                what fits
@@ -121,29 +103,30 @@ test "--decimal can round both numbers the other way" with scenarios {
     ceiling   (raw * 1 - 3) / 3  raw * 0.33333333 - 1           98/295 < slope < 101/300
 
     """
-  with_tool(() => {
-    input = "1 0\n4 1\n6 1\n7 2\n301 100\n"
-    expect run_command("fit --decimal -r floor -r ceiling -", input: input)
-      == CommandResult { stdout }
-  })
 }
 
 test "--decimal gives a long offset the digits that it needs" with scenarios {
-  stdout = """
+  samples = "0 1700000123\n14 1700000124\n15 1700000125\n1000 1700000223\n"
+  expect decimal_table(samples, "-r half-away") == """
     4 samples, rounded to 0 decimal places
 
     rounding   simplest formula              decimal formula         what fits
     half-away  (raw * 1 + 17000001230) / 10  raw * 0.1 + 1700000123  49/493 < slope < 99/985
 
     """
-  with_tool(() => {
-    input = "0 1700000123\n14 1700000124\n15 1700000125\n1000 1700000223\n"
-    expect run_command("fit --decimal -r half-away -", input: input) == CommandResult { stdout }
-  })
 }
 
 test "--decimal gives a 32-bit sensor the digits that it needs" with scenarios {
-  stdout = """
+  samples = """
+    0 0.0000000
+    123456789 2.8744524
+    1000000007 23.2830645
+    2147483648 50.0000000
+    3333333333 77.6102146
+    4294967295 100.0000000
+
+    """
+  expect decimal_table(samples, "-r half-away -r floor") == """
     6 samples, rounded to 7 decimal places
 
     rounding   simplest formula             decimal formula                                  what fits
@@ -151,33 +134,17 @@ test "--decimal gives a 32-bit sensor the digits that it needs" with scenarios {
     floor      (raw * 13 + 19) / 558345748  raw * 0.00000002328306438 + 0.0000000340290941   1086543/46666666520000 < slope < 42228499/1813700220000000
 
     """
-  with_tool(() => {
-    input = """
-      0 0.0000000
-      123456789 2.8744524
-      1000000007 23.2830645
-      2147483648 50.0000000
-      3333333333 77.6102146
-      4294967295 100.0000000
-
-      """
-    expect run_command("fit --decimal -r half-away -r floor -", input: input)
-      == CommandResult { stdout }
-  })
 }
 
 test "--decimal gives none if no decimals would do" with scenarios {
-  stdout = """
+  samples = "-300 -100\n-3 -1\n2 0\n3 1\n300 100\n"
+  expect decimal_table(samples, "-r floor") == """
     5 samples, rounded to 0 decimal places
 
     rounding  simplest formula   decimal formula  what fits
     floor     (raw * 1 + 0) / 3  none             99/298 < slope < 101/302
 
     """
-  with_tool(() => {
-    input = "-300 -100\n-3 -1\n2 0\n3 1\n300 100\n"
-    expect run_command("fit --decimal -r floor -", input: input) == CommandResult { stdout }
-  })
 }
 
 test "a decimal formula needn't give the samples that were set aside" with scenarios {

@@ -1,6 +1,6 @@
 // The style half-either, and the hint that suggests it.
 import server/scenarios { CommandResult, run_command, write_file }
-import ../main { floats, with_tool }
+import ../main { floats, hint, with_tool }
 
 test "half-either fits ties that went both ways" with scenarios {
   stdout = """
@@ -71,7 +71,6 @@ test "with toward-zero named too, half-either doesn't settle a value below zero"
 }
 
 test "both commands suggest half-either if no style is named and only it fits" with scenarios {
-  hint = "if the lost program used floating point, try --rounding half-either, which fits\n"
   five = "-r half-away -r half-even -r toward-zero -r floor -r ceiling"
   with_tool(() => {
     command = each("fit floats", "convert floats -")

@@ -1,6 +1,9 @@
 // The option --misprints.
 import server/scenarios { CommandResult, run_command, write_file }
-import ../main { floats, oven, refusal, typos, with_tool }
+import ../main { floats, hint, oven, refusal, typos, untitled_oven, with_tool }
+
+// 20.0 was typed as 29.0.
+const floats_with_typo = "{floats}400 29.0\n10 0.5\n"
 
 test "--misprints answers as if the lines that it lists were blank" with scenarios {
   table = """
@@ -55,10 +58,7 @@ test "--misprints doesn't pick between two readings of one raw value" with scena
 
     """
   with_tool(() => {
-    write_file(
-      "s",
-      "0 -40.0\n137 -22.9\n322 0.3\n519 29.4\n642 40.3\n1001 85.1\n318 -0.3\n318 -0.2\n",
-    )
+    write_file("s", untitled_oven.replace("24.9", "29.4") + "318 -0.3\n318 -0.2\n")
     expect run_command("convert --misprints 3 s -", input: "318\n519\n322\n")
       == CommandResult { stdout, stderr }
   })
@@ -96,21 +96,20 @@ test "with half-either named, --misprints keeps the ties" with scenarios {
     """
   stderr = "unscale: these samples were set aside:\n  line 6: 400 29.0  (misprint, expected 20.0)\n"
   with_tool(() => {
-    write_file("s", floats + "400 29.0\n10 0.5\n")
+    write_file("s", floats_with_typo)
     expect run_command("convert --misprints 3 -r half-either s -", input: "145\n400\n147\n")
       == CommandResult { stdout, stderr }
   })
 }
 
 test "when --misprints can't help, the conflict ends with the reason" with scenarios {
-  hint = "if the lost program used floating point, try --rounding half-either, which fits\n"
   too_few = "too few samples to tell which are wrong\n"
   (samples, allowance, reason) = each(
     (typos[..], 1, "--misprints 1 is not enough\n"),
     ("0 0\n10 10\n20 50\n", 2, too_few),
     ("5 1\n5 2\n", 1, too_few),
     ("5 1\n5 2\n5 3\n5 4\n", 2, "--misprints 2 is not enough\n"),
-    ("129 6.5\n145 7.2\n241 12.1\n275 13.8\n522 26.1\n400 29.0\n10 0.5\n", 3, hint),
+    (floats_with_typo[..], 3, hint),
     (floats[..], 1, hint),
   )
 
