@@ -1,11 +1,9 @@
-import ./helpers { samples_of }
+import ./helpers { samples_of, small }
 import ./model { Printout, Small, model_choices, model_round }
 import ./rounding { styles_to_try }
 
 type Limit = Int where 0 <= it <= 5
 type Scatter = List<(Small, Small)> where it.size <= 7
-
-fn small(number: Integer) -> Int { number.to_int() else panic("it's small") }
 
 fn choices_of(styles: [Style], pairs: [(Int, Int)], limit: Size) -> Set<List<(Int, Int)>> {
   Set.of(smallest_choices(styles, samples_of(pairs), limit)

@@ -1,4 +1,4 @@
-import ./helpers { samples_of, without }
+import ./helpers { all_small_readings, samples_of, without }
 import ./model { Printout, model_fits, model_round }
 import ./recovery { recover }
 import ./rounding { Style, styles_to_try }
@@ -29,15 +29,7 @@ test "the group conflicts in every style, and needs each of its samples" (printo
 
 test "the same holds for all small readings of four raw values" {
   styles = some_styles()
-  for code in 0..5.pow(4) {
-    readings = [1, 5, 25, 125].map(place => code / place % 5 - 2)
-    expect_same_as_model(styles, [
-      (1, readings[0]),
-      (0, readings[1]),
-      (4, readings[2]),
-      (2, readings[3]),
-    ])
-  }
+  for pairs in all_small_readings() { expect_same_as_model(styles, pairs) }
 }
 
 test "one misprint among many samples is the only suspect" {

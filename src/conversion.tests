@@ -1,4 +1,4 @@
-import ./helpers { integer, samples_of }
+import ./helpers { all_small_readings, integer, samples_of, small }
 import ./model { Printout, model_fits, model_round }
 import ./recovery { recover }
 import ./rounding { styles_to_try }
@@ -9,10 +9,7 @@ fn range_at(styles: [Style], pairs: [(Int, Int)], raw: Int) -> (Int, Int)? {
   recovery = recover(styles, samples_of(pairs), 0) catch _ { return none }
   if recovery.best() is none { return none }
   conversion = convert(recovery, integer(raw))
-  (
-    conversion.lowest.to_int() else panic("it's small"),
-    conversion.highest.to_int() else panic("it's small"),
-  )
+  (small(conversion.lowest), small(conversion.highest))
 }
 
 // A reading is possible if something would still fit with that reading as one more sample.
@@ -32,9 +29,7 @@ test "the range is no wider and no narrower than the model's" (printout: Printou
 
 test "the same holds for all small readings of four raw values" {
   style = each(Style.all)
-  for code in 0..5.pow(4) {
-    readings = [1, 5, 25, 125].map(place => code / place % 5 - 2)
-    pairs = [(1, readings[0]), (0, readings[1]), (4, readings[2]), (2, readings[3])]
+  for pairs in all_small_readings() {
     for raw in -3..=7 { expect_exact_range([style], pairs, raw) }
   }
 }

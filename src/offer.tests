@@ -1,5 +1,4 @@
-import big
-import ./helpers { formula_of, integer, samples_of }
+import ./helpers { formula_of, integer, samples_of, small }
 import ./model { Printout, model_gives, model_round, model_slope_fits }
 import ./region { intersect }
 import ./rounding { Style }
@@ -9,8 +8,6 @@ fn offer_for(style: Style, pairs: [(Int, Int)], scale: Int) -> Offer? {
   :region(region) = intersect(style, samples) else return none
   simplest_offer(region, samples, integer(scale))
 }
-
-fn small(n: big.Integer) -> Int { n.to_int() else panic("the test's numbers are small") }
 
 test "recovers a 10-bit converter's volts, shown to two places" {
   pairs = List.filled_by(1024, raw => (raw, model_round(:half_away, raw * 500, 1023)))

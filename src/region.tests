@@ -1,4 +1,4 @@
-import ./helpers { integer, samples_of }
+import ./helpers { all_small_readings, integer, samples_of }
 import ./model { Printout, model_fits }
 
 fn expect_same_as_model(style: Style, pairs: [(Int, Int)]) {
@@ -15,15 +15,7 @@ test "finds a region just when the model says that something fits" (printout: Pr
 
 test "agrees with the model on all small readings of four raw values" {
   style = each(Style.all)
-  for code in 0..5.pow(4) {
-    readings = [1, 5, 25, 125].map(place => code / place % 5 - 2)
-    expect_same_as_model(style, [
-      (1, readings[0]),
-      (0, readings[1]),
-      (4, readings[2]),
-      (2, readings[3]),
-    ])
-  }
+  for pairs in all_small_readings() { expect_same_as_model(style, pairs) }
 }
 
 test "ties to even can leave just one formula" {
