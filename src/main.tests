@@ -1,6 +1,6 @@
 // These tests run the real main on a simulated machine, and try its two commands. Those in
 // end_to_end/ do the same for one topic each, with the samples and helpers that are here.
-import server/scenarios { CommandResult, run_command, start_command }
+import server/scenarios { CommandResult, run_command, start_command, write_file }
 
 // The lost program showed raw / 8 - 40, with ties rounded away from zero.
 pub const untitled_oven = "0 -40.0\n137 -22.9\n322 0.3\n519 24.9\n642 40.3\n1001 85.1\n"
@@ -85,6 +85,50 @@ test "convert marks each value, in the order given" with scenarios {
   })
 }
 
+test "convert's range spans the styles named, and its reading is the table's first" with scenarios {
+  stdout = """
+    raw,reading,status,lowest,highest
+    1,0,uncertain,0,1
+    2,0,uncertain,0,1
+    30,10,certain,10,10
+    -1,-1,uncertain,-1,0
+
+    """
+  with_tool(() => {
+    write_file("s", "0 0\n30 10\n300 100\n")
+    expect run_command("convert -r ceiling -r floor s -", input: "1\n2\n30\n-1\n")
+      == CommandResult { stdout }
+  })
+}
+
+test "convert is exact on numbers of thirty digits" with scenarios {
+  samples = """
+    0 0.07
+    1000000000000000000000000000000 30000000000000000000000000000.07
+    -1000000000000000000000000000000 -29999999999999999999999999999.93
+
+    """
+  input = """
+    500000000000000000000000000001
+    -1000000000000000000000000000000
+    2000000000000000000000000000000
+    500000000000000000000000000001
+
+    """
+  stdout = """
+    raw,reading,status,lowest,highest
+    500000000000000000000000000001,15000000000000000000000000000.10,certain,15000000000000000000000000000.10,15000000000000000000000000000.10
+    -1000000000000000000000000000000,-29999999999999999999999999999.93,certain,-29999999999999999999999999999.93,-29999999999999999999999999999.93
+    2000000000000000000000000000000,60000000000000000000000000000.07,uncertain,60000000000000000000000000000.06,60000000000000000000000000000.08
+    500000000000000000000000000001,15000000000000000000000000000.10,certain,15000000000000000000000000000.10,15000000000000000000000000000.10
+
+    """
+  with_tool(() => {
+    write_file("s", samples)
+    expect run_command("convert -r half-away s -", input: input) == CommandResult { stdout }
+  })
+}
+
 test "convert prints nothing unless it can convert everything" with scenarios {
   with_tool(() => {
     expect run_command("convert oven -", input: "1\n2.5")
@@ -110,6 +154,31 @@ test "when nothing fits, the samples that conflict are named" with scenarios {
         line 5: 519 29.4  (all the others fit without this one)
 
       """
+  })
+}
+
+test "of three samples that conflict, each is one that the others fit without" with scenarios {
+  stdout = """
+    3 samples, rounded to 1 decimal place
+
+    rounding     simplest formula  what fits
+    half-away    none              lines 1, 2 and 3 conflict
+    half-even    none              lines 1, 2 and 3 conflict
+    toward-zero  none              lines 1, 2 and 3 conflict
+    floor        none              lines 1, 2 and 3 conflict
+    ceiling      none              lines 1, 2 and 3 conflict
+
+    """
+  stderr = """
+    unscale: no formula fits, because these samples conflict:
+      line 1: 0 0.0  (all the others fit without this one)
+      line 2: 10 9.0  (all the others fit without this one)
+      line 3: 20 0.2  (all the others fit without this one)
+
+    """
+  with_tool(() => {
+    expect run_command("fit -", input: "0 0.0\n10 9.0\n20 0.2\n")
+      == CommandResult { exit_code: 1, stdout, stderr }
   })
 }
 
@@ -145,11 +214,15 @@ test "input that can't be used exits with 2, and says where" with scenarios {
     expect run_command("fit x") == refusal("x: no such file or folder")
     expect run_command("fit -", input: "") == too_few
     expect run_command("fit -", input: "5 1.0\n5 1.0") == too_few
+    expect run_command("fit --misprints 3 -", input: "5 1.0\n5 1.0\n") == too_few
     expect run_command("fit -", input: "1 2\n\n3 x") == refusal(
       "standard input: line 3: a reading has to be a plain decimal number, such as -25.0"
     )
     expect run_command("fit -", input: "1 0.25\n2 0.5").stderr
       .contains("line 2: the reading has 1 decimal place, but line 1's has 2")
+    expect run_command("fit -", input: "# volts\n1 0.25\n2 0.5\n") == refusal(
+      "standard input: line 3: the reading has 1 decimal place, but line 2's has 2. If trailing zeros were left off, write them out"
+    )
     expect run_command("fit oven --rounding nearest").exit_code == 2
   })
 }

@@ -93,6 +93,16 @@ test "--decimal rounds the gain the other way just where the nearest would miss"
     """
 }
 
+test "--decimal can round just the offset the other way" with scenarios {
+  expect decimal_table("-1 0\n1 0\n2 1\n99 33\n300 100\n", "-r floor") == """
+    5 samples, rounded to 0 decimal places
+
+    rounding  simplest formula   decimal formula                what fits
+    floor     (raw * 1 + 1) / 3  raw * 0.33333333 + 0.33333334  99/299 < slope < 101/301
+
+    """
+}
+
 test "--decimal can round both numbers the other way" with scenarios {
   samples = "1 0\n4 1\n6 1\n7 2\n301 100\n"
   expect decimal_table(samples, "-r floor -r ceiling") == """

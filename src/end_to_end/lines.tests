@@ -52,6 +52,24 @@ test "a bad line is named by its file and number, in any layout" (layout: Layout
   })
 }
 
+test "one file may mix separators, signs, line endings and repeats" with scenarios {
+  stdout = """
+    6 samples, rounded to 1 decimal place
+
+    rounding     simplest formula      what fits
+    half-away    (raw * -1 + 50) / 10  -104/1035 < slope <= -103/1035
+    half-even    (raw * -1 + 50) / 10  -104/1035 < slope < -103/1035
+    toward-zero  (raw * -1 + 50) / 10  -209/2070 < slope <= -1/10
+    floor        (raw * -1 + 50) / 10  -104/1035 < slope < -103/1035
+    ceiling      (raw * -1 + 50) / 10  -104/1035 < slope < -103/1035
+
+    """
+  with_tool(() => {
+    write_file("s", "0,5.0\r\n+045 , .5\r\n50\t-0.0\r\n\r\n-7,+005.7\r\n200,-15.0\r\n45 0.5")
+    expect run_command("fit s") == CommandResult { stdout }
+  })
+}
+
 test "a # that stands alone starts a comment, which may hold any other" with scenarios {
   stdout = """
     raw,reading,status,lowest,highest

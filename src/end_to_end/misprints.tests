@@ -135,6 +135,16 @@ test "--misprints changes nothing if the samples fit, or can't be used" with sce
   })
 }
 
+test "what's set aside is listed even if there are no values" with scenarios {
+  stdout = "raw,reading,status,lowest,highest\n"
+  stderr = "unscale: these samples were set aside:\n  line 4: 519 29.4  (misprint, expected 24.9)\n"
+  with_tool(() => {
+    write_file("s", untitled_oven.replace("24.9", "29.4"))
+    write_file("v", "# nothing rescued yet\n")
+    expect run_command("convert --misprints 1 s v") == CommandResult { stdout, stderr }
+  })
+}
+
 test "nothing is listed as set aside if the values are refused" with scenarios {
   with_tool(() => {
     write_file("typos", typos)
