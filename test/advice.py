@@ -6,7 +6,8 @@ import random
 import re
 from fractions import Fraction
 
-from against_python import EITHER, conversions, write_samples
+from support.model import EITHER
+from support.program import conversions, write_samples
 
 README = pathlib.Path(__file__).resolve().parent.parent / "README.md"
 

@@ -1,142 +1,13 @@
 #!/usr/bin/env python3
 """Checks what the built program prints against Python's exact arithmetic, at small and large sizes."""
-import functools
-import math
-import os
 import random
 import re
-import subprocess
 import sys
 from fractions import Fraction
 
-HALF = Fraction(1, 2)
-STYLES = {
-    "half-away": lambda v: math.floor(v + HALF) if v >= 0 else math.ceil(v - HALF),
-    "half-even": round,
-    "toward-zero": math.trunc,
-    "floor": math.floor,
-    "ceiling": math.ceil,
-}
-EITHER = "half-either"
-HINT = "if the lost program used floating point, try --rounding half-either, which fits"
-
-
-def tried(named):
-    return [style for style in [*STYLES, EITHER] if style in (named or STYLES)]
-
-
-def show(digits, places):
-    text = str(abs(digits)).rjust(places + 1, "0")
-    return ("-" if digits < 0 else "") + (f"{text[:-places]}.{text[-places:]}" if places else text)
-
-
-def digits_of(formula, style, places, raw, samples=()):
-    """In half-either, a tie goes as it did in the samples, or else to the even digit."""
-    multiply, add, divide = formula
-    value = Fraction((raw * multiply + add) * 10**places, divide)
-    if style != EITHER:
-        return STYLES[style](value)
-    return dict(samples).get(raw, round(value)) if value.denominator == 2 else round(value)
-
-
-@functools.cache
-def bound(style, digits, step):
-    """Returns one end of the values that round to `digits`, and whether it's left out."""
-    if style == EITHER:
-        return digits + step * HALF, False
-    end = Fraction(digits)
-    while STYLES[style](end + Fraction(step, 4)) == digits:
-        end += Fraction(step, 2)
-    return end, STYLES[style](end) != digits
-
-
-def slope_limits(style, samples):
-    """Eliminates the offset from every pair of inequalities, and returns the limits on the slope.
-
-    Each is a value and a nudge, which is toward the inside if the value itself is left out.
-    """
-    lows, highs = [], []
-    for a, a_digits in samples:
-        for b, b_digits in samples:
-            low, is_low_open = bound(style, a_digits, -1)
-            high, is_high_open = bound(style, b_digits, 1)
-            is_open = is_low_open or is_high_open
-            if a < b:
-                highs.append(((high - low) / (b - a), -is_open))
-            if a > b:
-                lows.append(((high - low) / (b - a), +is_open))
-    return lows, highs
-
-
-def fits(style, samples):
-    if len(dict(samples)) < len(set(samples)):
-        return False
-    lows, highs = slope_limits(style, samples)
-    return not lows or max(lows) <= min(highs)
-
-
-def simplest(low, high):
-    """Finds the simplest fraction between two limits, by their continued fractions."""
-    if high < (0, 0):
-        return -simplest((-high[0], -high[1]), (-low[0], -low[1]))
-    whole = math.floor(low[0])
-    for nearest in (0, whole, whole + 1):
-        if low <= (nearest, 0) <= high:
-            return Fraction(nearest)
-    far = math.inf if low[0] == whole else 1 / (low[0] - whole)
-    return whole + 1 / simplest((1 / (high[0] - whole), -high[1]), (far, -low[1]))
-
-
-def expected_row(style, samples, places):
-    """Returns the formula and the range of slopes, as the table should show them."""
-    lows, highs = slope_limits(style, samples)
-    low, high = [(value / 10**places, nudge) for value, nudge in (max(lows), min(highs))]
-    slope = simplest(low, high)
-
-    def add_limits(step):
-        for raw, digits in samples:
-            end, is_open = bound(style, digits, step)
-            yield (end / 10**places - raw * slope) * slope.denominator, -step * is_open
-
-    add = simplest(max(add_limits(-1)), min(add_limits(1)))
-    multiply, divide = slope.numerator * add.denominator, slope.denominator * add.denominator
-    return [
-        f"(raw * {multiply} {'-' if add < 0 else '+'} {abs(add.numerator)}) / {divide}",
-        f"{low[0]} {'<' if low[1] else '<='} slope {'<' if high[1] else '<='} {high[0]}",
-    ]
-
-
-def run(named, *arguments):
-    command = [os.environ["PROGRAM"], *arguments, *(f"--rounding={style}" for style in named)]
-    return subprocess.run(command, capture_output=True, text=True)
-
-
-def write_samples(samples, places):
-    with open("samples", "w") as file:
-        file.writelines(f"{raw} {show(digits, places)}\n" for raw, digits in samples)
-
-
-def offers(named=()):
-    result = run(named, "fit", "samples")
-    assert result.returncode == 0, result.stderr
-    rows = re.findall(r"^(\S+) +\(raw \* (-?\d+) ([-+]) (\d+)\) / (\d+)", result.stdout, re.M)
-    return {style: (int(m), int(sign + a), int(d)) for style, m, sign, a, d in rows}
-
-
-def conversions(raws, named=()):
-    with open("values", "w") as file:
-        file.writelines(f"{raw}\n" for raw in raws)
-    result = run(named, "convert", "samples", "values")
-    assert result.returncode == 0, result.stderr
-    rows = [row.replace(".", "").split(",") for row in result.stdout.splitlines()[1:]]
-    assert [int(row[0]) for row in rows] == list(raws)
-    return [(int(reading), status, int(low), int(high)) for _, reading, status, low, high in rows]
-
-
-def named_lines(named=()):
-    result = run(named, "fit", "samples")
-    assert result.returncode == 1, result.stderr
-    return [int(line) for line in re.findall(r"^  line (\d+):", result.stderr, re.M)]
+from support.drawing import draw_bowed, draw_crowded, draw_scattered, draw_ties
+from support.model import EITHER, HINT, STYLES, digits_of, expected_row, fits, show, tried
+from support.program import conversions, named_lines, offers, run, write_samples
 
 
 def without(samples, line):
@@ -176,45 +47,6 @@ def check_fit(samples, places, named):
         is_suspect = any(fits(style, without(samples, line)) for style in styles)
         note = "  (all the others fit without this one)" if is_suspect else ""
         assert text == f"  line {line}: {raw} {show(digits, places)}{note}", samples
-
-
-def draw_scattered(rng):
-    size = 10 ** rng.choice([1, 2, 4, 30])
-    formula = (rng.randint(-size, size), rng.randint(-size, size), rng.randint(1, size))
-    style, places = rng.choice(list(STYLES)), rng.randint(0, 3)
-    raws = list({rng.randint(-size, size) for _ in range(rng.randint(1, 6))} | {0, size})
-    samples = [(raw, digits_of(formula, style, places, raw)) for raw in raws]
-    if rng.random() < 0.4:
-        samples[0] = (raws[0], samples[0][1] + rng.choice([-1, 1, 2, 90]))
-    return samples, places, size
-
-
-def draw_crowded(rng):
-    """Repeated raw values and ties, which can leave a region that's only a segment or a point."""
-    formula = (rng.randint(-4, 4), rng.randint(-4, 4), rng.choice([1, 2, 2, 4]))
-    style = rng.choice(list(STYLES))
-    raws = rng.sample(range(-3, 4), 2) + rng.choices(range(-3, 4), k=rng.randint(0, 6))
-    slips = rng.choices([0, -1, 1], weights=[14, 1, 1], k=len(raws))
-    samples = [(raw, digits_of(formula, style, 0, raw) + slip) for raw, slip in zip(raws, slips)]
-    return samples, rng.randint(0, 1), 4
-
-
-def draw_bowed(rng):
-    """Samples near a parabola, which give the region many edges, some of them in line."""
-    count, bow, slope = rng.randint(5, 14), rng.choice([-1, 1]), rng.choice([-1, 1, 2])
-    step, flatness, start = rng.randint(count, count**2), rng.randint(2, 6), rng.randint(-count, 1)
-    samples = [(k * step + bow * (k * k // flatness), slope * (start + k)) for k in range(count)]
-    rng.shuffle(samples)
-    return samples, rng.randint(0, 1), count * step
-
-
-def draw_ties(rng):
-    """Many ties, each sent its own way, even where a raw value is repeated."""
-    multiply, add, divide = rng.randint(-5, 5), rng.randint(-4, 4), rng.choice([2, 2, 4, 6])
-    raws = rng.sample(range(-8, 9), rng.randint(2, 9)) + rng.choices(range(-8, 9), k=2)
-    values = [Fraction(raw * multiply + add, divide) for raw in raws]
-    digits = [rng.choice([math.floor(value + HALF), math.ceil(value - HALF)]) for value in values]
-    return list(zip(raws, digits)), rng.randint(0, 1), 8
 
 
 def check_small_case(rng, draw, named=()):
@@ -258,7 +90,7 @@ def check_large_case(rng):
 
 
 def check_floating_point(rng, count, size):
-    """Whatever the ticket's program printed, in real floating point, has to be in the range."""
+    """Whatever a program printed for raw * 0.05, in real floating point, has to be in the range."""
     printed = [int(f"{raw * 0.05:.1f}".replace(".", "")) for raw in range(size)]
     samples = {raw: printed[raw] for raw in rng.sample(range(size), count)}
     write_samples(samples.items(), 1)

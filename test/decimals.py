@@ -6,10 +6,12 @@ import re
 import sys
 from fractions import Fraction
 
-from against_python import (
-    EITHER, STYLES, digits_of, draw_bowed, draw_crowded, draw_scattered, draw_ties, offers, run,
-    write_samples,
+from support.drawing import (
+    draw_bowed, draw_crowded, draw_round, draw_scattered, draw_thirds, draw_ties, draw_tiny,
+    draw_wide,
 )
+from support.model import EITHER, STYLES, digits_of
+from support.program import offers, run, write_samples
 
 
 def roundings(top, bottom, length):
@@ -49,35 +51,6 @@ def check(samples, places, named=(*STYLES, EITHER)):
         expected = expected_cell(formula, style, samples, places) if formula else "none"
         assert cell == expected, (samples, style)
     return [cells[style] for style in offered]
-
-
-def draw_round(rng):
-    """A large gain and offset that eight digits can hold."""
-    gain, offset = [rng.randint(-(10**8), 10**8) * 10 ** rng.randint(0, 40) for _ in range(2)]
-    return [(raw, raw * gain + offset) for raw in (0, 1, 1000)], rng.randint(0, 3), 1000
-
-
-def draw_tiny(rng):
-    """A small gain, whose divisor is at or beside a power of two, for ties, or a power of ten."""
-    divide = rng.choice([2 ** rng.randint(10, 14), 10 ** rng.randint(7, 40)]) + rng.randint(-1, 1)
-    multiply = rng.choice([-3, -1, 1, 7])
-    return [(k * divide, k * multiply * 100) for k in (0, 1, 1000)], 2, divide
-
-
-def draw_wide(rng):
-    """A converter of 24 to 56 bits, with readings that need up to 17 digits."""
-    size, places = 2 ** rng.choice([24, 32, 32, 40, 48, 56]), rng.randint(4, 14)
-    formula = (rng.randint(-300, 300), rng.randint(-50, 50) * size, size - 1)
-    style, raws = rng.choice(list(STYLES)), [rng.randrange(size) for _ in range(8)]
-    return [(raw, digits_of(formula, style, places, raw)) for raw in raws], places, size
-
-
-def draw_thirds(rng):
-    """A gain and an offset that never end, with samples right on the edges of their readings."""
-    formula = (rng.randint(-30, 30), rng.randint(-30, 30), rng.choice([3, 6, 7, 9]))
-    style, start = rng.choice(list(STYLES)), rng.choice([-20, -9, 0, 1])
-    raws = [*range(start, start + 20), start + rng.choice([300, 10**9])]
-    return [(raw, digits_of(formula, style, 0, raw)) for raw in raws], 0, 300
 
 
 def check_long_numbers():

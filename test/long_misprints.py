@@ -8,8 +8,10 @@ import re
 import resource
 import subprocess
 
-from against_python import EITHER, STYLES, write_samples
-from speed import calibration_table, seconds_to_fit
+from speed import seconds_to_fit
+from support.drawing import calibration_table
+from support.model import EITHER, STYLES
+from support.program import write_samples
 
 NOT_ENOUGH = "--misprints 10 is not enough"
 

@@ -5,10 +5,9 @@ import random
 import re
 import resource
 
-from against_python import (
-    EITHER, HINT, STYLES, conversions, digits_of, draw_bowed, draw_crowded, draw_scattered,
-    draw_ties, fits, run, show, tried, write_samples,
-)
+from support.drawing import draw_bowed, draw_crowded, draw_scattered, draw_ties
+from support.model import EITHER, HINT, STYLES, digits_of, fits, show, tried
+from support.program import conversions, run, write_samples
 
 
 def smallest_choices(styles, samples, limit):

@@ -6,6 +6,8 @@ import random
 import resource
 import subprocess
 
+from support.drawing import calibration_table
+
 
 def seconds_to_fit(samples):
     """Counts the processor's time, so that a busy machine doesn't matter."""
@@ -15,11 +17,6 @@ def seconds_to_fit(samples):
     result = subprocess.run([os.environ["PROGRAM"], "fit", "samples"], capture_output=True)
     assert result.returncode == 0, result.stderr
     return resource.getrusage(resource.RUSAGE_CHILDREN).ru_utime - before
-
-
-def calibration_table(size):
-    """A 32-bit raw value for each reading, from a sensor that's bowed by less than one digit."""
-    return [(round(2**32 / size * (k + 1.6 * k / size * (1 - k / size))), k) for k in range(size)]
 
 
 def all_edges(size, bow):
