@@ -2,34 +2,19 @@
 """Times --misprints 10 on files of about 100,000 samples, which README.md gives 20 seconds."""
 import collections
 import math
-import os
 import random
 import re
-import resource
-import subprocess
 
-from speed import seconds_to_fit
 from support.drawing import calibration_table
 from support.model import EITHER, STYLES
-from support.program import write_samples
+from support.program import seconds_for_a_million, timed_fit
 
 NOT_ENOUGH = "--misprints 10 is not enough"
 
 
-def fit_within(seconds, samples, named=()):
-    """Returns the last line of the conflict, or counts the samples that were set aside.
-
-    It limits the processor's time, so that a busy machine doesn't matter.
-    """
-    write_samples(samples, 0)
-    result = subprocess.run(
-        [os.environ["PROGRAM"], "fit", "--misprints=10", "samples"]
-        + [f"--rounding={style}" for style in named],
-        capture_output=True,
-        text=True,
-        preexec_fn=lambda: resource.setrlimit(resource.RLIMIT_CPU, (seconds, seconds)),
-    )
-    assert result.returncode >= 0, f"it was stopped, with a limit of {seconds} seconds"
+def outcome(samples, named, limit):
+    """Returns the last line of the conflict, or counts the samples that were set aside."""
+    result, _ = timed_fit(samples, 0, named, ["--misprints=10"], limit=limit)
     if result.returncode == 1:
         return result.stderr.splitlines()[-1]
     assert result.returncode == 0, result.stderr
@@ -88,7 +73,7 @@ def draw_readings(rng, size):
     return [(raw, printed(raw)) for raw in raws]
 
 
-def check_drawn_file(rng, seconds):
+def check_drawn_file(rng, limit):
     """In any order, it's quick, and the same samples are set aside."""
     samples, count = draw_readings(rng, 40_000), rng.choice([5, 10, 10, 11])
     errors = rng.choice([[-1, 1], [500]])
@@ -96,14 +81,14 @@ def check_drawn_file(rng, seconds):
     samples += [(raw + rng.randint(0, 1), digits + rng.choice(errors)) for raw, digits in sources]
     named = rng.choice([[], [], [EITHER], [*STYLES, EITHER]])
     first, second = rng.sample(orders(rng, samples), 2)
-    assert fit_within(seconds, first, named) == fit_within(seconds, second, named), samples[-count:]
+    assert outcome(first, named, limit) == outcome(second, named, limit), samples[-count:]
 
 
 if __name__ == "__main__":
     rng = random.Random(1)
-    limit = math.ceil(seconds_to_fit((raw, raw) for raw in range(1_000_000)))
+    limit = math.ceil(seconds_for_a_million())
     for _ in range(20):
         check_drawn_file(rng, limit)
     for samples, named, expected in known_files():
         for ordered in orders(rng, samples):
-            assert fit_within(20, ordered, named) == expected, ordered[-1]
+            assert outcome(ordered, named, limit=20) == expected, ordered[-1]

@@ -3,11 +3,10 @@
 import itertools
 import random
 import re
-import resource
 
 from support.drawing import draw_bowed, draw_crowded, draw_scattered, draw_ties
 from support.model import EITHER, HINT, STYLES, digits_of, fits, show, tried
-from support.program import conversions, run, write_samples
+from support.program import conversions, run, timed_fit, write_samples
 
 
 def smallest_choices(styles, samples, limit):
@@ -67,12 +66,8 @@ def check_small_case(rng, draw):
     return len(lines)
 
 
-def fit_in_time(samples, named=()):
-    """Counts the processor's time, so that a busy machine doesn't matter."""
-    write_samples(samples, 1)
-    before = resource.getrusage(resource.RUSAGE_CHILDREN).ru_utime
-    result = run(named, "fit", "samples", "--misprints=10")
-    assert resource.getrusage(resource.RUSAGE_CHILDREN).ru_utime - before < 10
+def allow_ten_misprints(samples, named=()):
+    result, _ = timed_fit(samples, 1, named, ["--misprints=10"], limit=10)
     return result
 
 
@@ -82,7 +77,7 @@ def check_converter(rng, formula, count, errors):
     wrong = sorted(rng.sample(range(1000), count))
     for at in wrong:
         samples[at] = (raws[at], samples[at][1] + rng.choice(errors))
-    result = fit_in_time(samples)
+    result = allow_ten_misprints(samples)
     lines = result.stderr.splitlines()
     if count > 10:
         assert (result.returncode, lines[-1]) == (1, "--misprints 10 is not enough"), lines
@@ -99,8 +94,8 @@ def check_most_choices():
     """Ten ties are each printed both ways, which gives half-either 1,024 choices."""
     samples = [(raw, (raw + (raw % 3 == 0)) // 2) for raw in range(990)]
     samples += [(raw, raw - digits) for raw, digits in samples[1::100]]
-    assert fit_in_time(samples).stderr.endswith(HINT + "\n")
-    assert fit_in_time(samples, [EITHER]).stderr.count("(doubtful, ") == 20
+    assert allow_ten_misprints(samples).stderr.endswith(HINT + "\n")
+    assert allow_ten_misprints(samples, [EITHER]).stderr.count("(doubtful, ") == 20
 
 
 if __name__ == "__main__":
