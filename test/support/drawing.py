@@ -79,3 +79,9 @@ def draw_thirds(rng):
 def calibration_table(size):
     """A 32-bit raw value for each reading, from a sensor that's bowed by less than one digit."""
     return [(round(2**32 / size * (k + 1.6 * k / size * (1 - k / size))), k) for k in range(size)]
+
+
+def orders(rng, samples):
+    """The last lines of a file are the furthest to read to, so some orders leave them there."""
+    body, end = samples[:-10], samples[-10:]
+    return [samples, samples[::-1], body[::-1] + end, rng.sample(body, len(body)) + end]

@@ -1,4 +1,5 @@
 """Runs the built program on the files `samples` and `values`, and reads what it prints."""
+import collections
 import math
 import os
 import re
@@ -62,3 +63,13 @@ def seconds_for_a_million():
     result, seconds = timed_fit(((raw, raw) for raw in range(1_000_000)), 0, limit=600)
     assert result.returncode == 0, result.stderr
     return seconds
+
+
+def outcome_of_ten_misprints(samples, named, limit):
+    """Returns the last line of the conflict, or counts the samples that were set aside."""
+    result, _ = timed_fit(samples, 0, named, ["--misprints=10"], limit=limit)
+    if result.returncode == 1:
+        return result.stderr.splitlines()[-1]
+    assert result.returncode == 0, result.stderr
+    listed = re.findall(r"line \d+: (\S+) (\S+)  \((\w+),", result.stderr)
+    return collections.Counter((int(raw), int(digits), kind) for raw, digits, kind in listed)
