@@ -2,12 +2,12 @@
 import big { Integer }
 import ./choice {
   Pair, Pairs, has_same_pairs, includes, is_choice, is_smallest, needs_at_least, pair_of, rest_of,
-  smallest_choices,
 }
 import ./conversion { convert }
 import ./formula { Candidate, Sample }
 import ./recovery { Recovery, recover }
 import ./rounding { Style, styles_to_try }
+import ./search { smallest_choices }
 import ./spare { fewer_still_fit, something_fits }
 
 pub type Allowance = Int where 1 <= it <= 10
