@@ -8,6 +8,7 @@ import ./region { is_conflict }
 import ./rounding { Style }
 import ./shortlist { Shortlist }
 
+// The pairs of some samples that no formula fits in this style.
 data Conflict { style: Style, pairs: Pairs }
 
 // Whether every choice in the conflict's style has one of its pairs.
@@ -19,10 +20,10 @@ spec fn Conflict.holds(self, samples: [Sample]) -> Bool {
   }
 }
 
-// What the trials so far have found out.
-data Knowledge { conflicts: List<Conflict> = [], shortlists: Map<Style, Shortlist> = Map() }
+// The conflicts that the trials so far have met, and each style's shortlist for finding more.
+data ConflictCache { conflicts: List<Conflict> = [], shortlists: Map<Style, Shortlist> = Map() }
 
-spec fn Knowledge.holds(self, samples: [Sample]) -> Bool {
+spec fn ConflictCache.holds(self, samples: [Sample]) -> Bool {
   (every conflict in @conflicts { conflict.holds(samples) })
     and every style, shortlist in @shortlists {
       shortlist.style == style and shortlist.is_of(samples)
@@ -88,14 +89,14 @@ pub fn smallest_choices(styles: [Style], samples: [Sample], limit: Size) -> List
     }
   }
 
-  var known = Knowledge {}
+  var cache = ConflictCache {}
   var trials = styles.map(style => Trial { style, left_out: [] })
   for size in 0..limit + 1 {
     invariant needs_at_least(styles, samples, size)
     invariant size > limit or misses_nothing(trials, styles, samples)
 
     proof small_choices_are_trials(trials, styles, samples, size)
-    Results { choices, next } = try_each(edit known, samples, trials, size == limit)
+    ChoicesAndNextTrials { choices, next } = try_each(edit cache, samples, trials, size == limit)
     if not choices.is_empty() {
       prove is_choice(styles, samples, choices[0]) and choices[0].size == size
       return choices
@@ -108,12 +109,18 @@ pub fn smallest_choices(styles: [Style], samples: [Sample], limit: Size) -> List
 }
 
 // `choices` are from the trials that fit, and `next` are the trials that follow the others.
-data Results { choices: List<Pairs>, next: List<Trial> }
+data ChoicesAndNextTrials { choices: List<Pairs>, next: List<Trial> }
 
-fn try_each(edit known: Knowledge, samples: [Sample], trials: [Trial], is_last: Bool) -> Results {
-  proved require known.holds(samples)
+// Runs the trials of one size. If that's the last size, none follow them.
+fn try_each(
+  edit cache: ConflictCache,
+  samples: [Sample],
+  trials: [Trial],
+  is_last: Bool,
+) -> ChoicesAndNextTrials {
+  proved require cache.holds(samples)
 
-  claim known.holds(samples)
+  claim cache.holds(samples)
   claim every choice in result.choices {
     any trial in trials { trial.left_out == choice and trial.fits(samples) }
   }
@@ -144,14 +151,14 @@ fn try_each(edit known: Knowledge, samples: [Sample], trials: [Trial], is_last: 
       any done in trials { later.follows(done) }
     }
 
-    if find_conflict(edit known, samples, trial) is some(conflict) {
+    if conflicting_pairs(edit cache, samples, trial) is some(conflict) {
       if not is_last { trial.branch(conflict, edit next) }
     } else {
       choices.push(trial.left_out)
     }
   }
 
-  Results { choices, next: next.into_list() }
+  ChoicesAndNextTrials { choices, next: next.into_list() }
 }
 
 // Adds a trial to `next` for each way of breaking up the conflict.
@@ -186,25 +193,26 @@ fn is_before(a: Pair, b: Pair) -> Bool {
   if a.raw == b.raw { a.reading.compare(b.reading) < 0 } else { a.raw.compare(b.raw) < 0 }
 }
 
-// Returns a conflict among the samples that the trial keeps, or none if a formula fits them.
+// Returns pairs that the trial keeps and that conflict, or none if a formula fits all that it
+// keeps.
 //
-// The shortlist is only asked if the trial breaks up every known conflict. By the skew form of
+// The shortlist is only asked if the trial breaks up every cached conflict. By the skew form of
 // Bollobás's theorem on pairs of sets, a style then gathers at most 286 conflicts, which is 13
 // choose 3, in the 88,573 trials that a limit of 10 can take.
-fn find_conflict(edit known: Knowledge, samples: [Sample], trial: Trial) -> Conflict? {
-  proved require known.holds(samples)
+fn conflicting_pairs(edit cache: ConflictCache, samples: [Sample], trial: Trial) -> Conflict? {
+  proved require cache.holds(samples)
 
-  claim known.holds(samples)
+  claim cache.holds(samples)
   claim (result is none) == trial.fits(samples)
   claim if result is some(conflict) { conflict.holds(samples) and trial.keeps(conflict) }
 
-  if known.conflicts.last_where(conflict => trial.keeps(conflict)) is some(conflict) {
+  if cache.conflicts.last_where(conflict => trial.keeps(conflict)) is some(conflict) {
     return conflict
   }
 
   edit shortlist =
-    known.shortlists.get_or_insert_by(trial.style, () => Shortlist(trial.style, samples))
-  group = try shortlist.find_conflict(samples, trial.left_out)
+    cache.shortlists.get_or_insert_by(trial.style, () => Shortlist(trial.style, samples))
+  group = try shortlist.conflicting_samples(samples, trial.left_out)
   conflict = Conflict { style: trial.style, pairs: group.map(sample => pair_of(sample)) }
   prove every choice: Pairs {
     if fits_without(trial.style, samples, choice) {
@@ -214,7 +222,7 @@ fn find_conflict(edit known: Knowledge, samples: [Sample], trial: Trial) -> Conf
     breaks_up(trial.style, samples, choice, group)
   }
 
-  known.conflicts.push(conflict)
+  cache.conflicts.push(conflict)
   conflict
 }
 

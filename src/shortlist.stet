@@ -65,8 +65,8 @@ fn all_rivals(samples: [Sample]) -> Map<Frozen<Pair>, Sample> {
   rivals
 }
 
-// Returns a conflict among the samples that aren't left out, or none if a formula fits them.
-pub fn Shortlist.find_conflict(
+// Returns samples that aren't left out and that conflict, or none if a formula fits all the rest.
+pub fn Shortlist.conflicting_samples(
   edit self,
   samples: [Sample],
   left_out: [Frozen<Pair>],
@@ -99,7 +99,10 @@ pub fn Shortlist.find_conflict(
   }
 }
 
-// Returns the formula that gives the first sample's reading for every raw value.
+// Returns a formula that fits samples which don't bound the slope. They have just one raw value and
+// one reading, so a level line through that will do, and trying it out lists what it misses. There
+// may be no samples, since a shortlist starts empty and all of it may be left out. Then any formula
+// fits, and this gives 0.
 fn level_with(samples: [Sample]) -> Formula {
   zero = Integer.from_int(0)
   Formula { multiply: zero, add: samples.first()?.reading else zero, divide: Integer.from_int(1) }

@@ -10,7 +10,7 @@ fn expect_same_as_whole_file(style: Style, samples: [Sample], questions: [List<S
   for question in questions {
     left_out = question.map(sample => pair_of(sample))
     rest = samples.filter(sample => not left_out.has(pair_of(sample)))
-    answer = shortlist.find_conflict(samples, left_out)
+    answer = shortlist.conflicting_samples(samples, left_out)
     expect (answer is not none) == (intersect(style, rest) is :conflict(_))
     if answer is some(group) {
       expect intersect(style, group) is :conflict(_) and group.all(sample => rest.has(sample))
@@ -37,9 +37,9 @@ test "few samples of a long file are listed, and one formula serves many questio
   pairs = List.filled_by(5000, raw => (raw, (4 * raw + 2) / 5))
   samples = samples_of(pairs + [(4999, 0)])
   var shortlist = Shortlist(:floor, samples)
-  expect shortlist.find_conflict(samples, []) is not none
+  expect shortlist.conflicting_samples(samples, []) is not none
   for sample in samples[..50] {
-    expect shortlist.find_conflict(samples, [pair_of(sample), pair_of(samples[5000])]) is none
+    expect shortlist.conflicting_samples(samples, [pair_of(sample), pair_of(samples[5000])]) is none
   }
 
   expect shortlist.listed.size < 100 and shortlist.cleared.size == 1
