@@ -140,14 +140,34 @@ fn select(named: [Style], samples: [Sample], allowance: Allowance) -> Selection 
   choices = smallest_choices(styles, samples, allowance)
 
   // Ties that floating point sent both ways mustn't be thrown away as typos.
-  to_beat = if choices.first() is some(choice) { choice.size } else { allowance + 1 }
-  if named.is_empty()
-      and to_beat > 0
-      and not smallest_choices([:half_either], samples, to_beat - 1).is_empty() {
+  if named.is_empty() and half_either_needs_fewer(choices, samples, allowance) {
     fail Obstacle.floating_point
   }
 
   if choices.is_empty() { fail Obstacle.not_enough(allowance) }
+  selection = sort_out(styles, samples, choices)
+  accepted = selection.accepted
+  if accepted.all(sample => sample.raw == accepted[0].raw) { fail Obstacle.too_few }
+  proof fewer_still_fit(styles, rest_of(samples, choices[0]), accepted)
+  selection
+}
+
+// Whether half-either has a choice within the allowance that's smaller than the other styles'
+// `choices`. Those are all of one size, and there are none if they'd be over the allowance.
+fn half_either_needs_fewer(choices: [Pairs], samples: [Sample], allowance: Allowance) -> Bool {
+  to_beat = if choices.first() is some(choice) { choice.size } else { allowance + 1 }
+
+  // If the samples fit as they are, the choice is empty, and nothing can be smaller than that.
+  if to_beat == 0 { return false }
+  not smallest_choices([:half_either], samples, to_beat - 1).is_empty()
+}
+
+// Sets aside the lines that are in any of the smallest choices, and accepts the others.
+fn sort_out(styles: [Style], samples: [Sample], choices: [Pairs]) -> Selection {
+  proved require are_all_the_smallest(styles, samples, choices)
+
+  claim are_sorted_out(styles, samples, result.accepted, result.set_aside)
+
   suspects = pairs_in_any(choices)
   var accepted = List<Sample>(), set_aside = List<Reject>()
   for at, sample in samples {
@@ -166,8 +186,6 @@ fn select(named: [Style], samples: [Sample], allowance: Allowance) -> Selection 
     }
   }
 
-  if accepted.all(sample => sample.raw == accepted[0].raw) { fail Obstacle.too_few }
-  proof fewer_still_fit(styles, rest_of(samples, choices[0]), accepted)
   Selection { accepted, set_aside }
 }
 
@@ -182,14 +200,17 @@ fn pairs_in_any(choices: [Pairs]) -> Set<Frozen<Pair>> {
   pairs
 }
 
-// Each smallest choice is among those that were found, though perhaps in another order.
-proof fn found_choices_decide(styles: [Style], samples: [Sample], found: [Pairs], sample: Sample) {
-  require every own in found { is_smallest(styles, samples, own) }
-  require every choice: Pairs {
+// Whether `found` has each smallest choice, though perhaps in another order, and nothing else.
+spec fn are_all_the_smallest(styles: [Style], samples: [Sample], found: [Pairs]) -> Bool {
+  (every own in found { is_smallest(styles, samples, own) }) and every choice: Pairs {
     if is_smallest(styles, samples, choice) {
       any own in found { has_same_pairs(own, choice) }
     }
   }
+}
+
+proof fn found_choices_decide(styles: [Style], samples: [Sample], found: [Pairs], sample: Sample) {
+  require are_all_the_smallest(styles, samples, found)
 
   claim is_in_any(styles, samples, sample) == any own in found { own.has(pair_of(sample)) }
   claim is_in_all(styles, samples, sample) == every own in found { own.has(pair_of(sample)) }
