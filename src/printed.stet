@@ -1,6 +1,6 @@
 // What was printed for each raw value. If a tie may go either way, a formula doesn't settle that.
 import big { Integer }
-import ./formula { Sample, is_consistent }
+import ./formula { Sample, agrees_with, is_consistent }
 
 // Returns the first sample of each raw value.
 pub fn samples_by_raw(samples: [Sample]) -> Map<Integer, Sample> {
@@ -15,19 +15,44 @@ pub fn samples_by_raw(samples: [Sample]) -> Map<Integer, Sample> {
   by_raw
 }
 
-// Finds two samples that give different readings for one raw value.
-pub fn find_rivals(samples: [Sample]) -> (Sample, Sample)? {
-  claim if result is some((a, b)) {
-    samples.has(a) and samples.has(b) and a.raw == b.raw and a.reading != b.reading
-  } else {
-    is_consistent(samples)
+pub type Extent = first_two | all
+
+spec fn starts_with_rivals(samples: [read Sample]) -> Bool {
+  samples is [a, b, ..] and a.raw == b.raw and a.reading != b.reading
+}
+
+// Finds rivals, which are samples that give different readings for one raw value. They come in
+// twos: the first sample of a raw value, and then a later one that differs from it.
+pub fn find_rivals(samples: [Sample], extent: Extent) -> List<read Sample> {
+  claim every rival in result { samples.has(rival) }
+  claim if result.is_empty() { is_consistent(samples) } else { starts_with_rivals(result) }
+  claim if extent is :all {
+    every sample in samples {
+      agrees_with(samples, sample.raw, sample.reading)
+        or any rival in result { rival.raw == sample.raw and rival.reading == sample.reading }
+    }
   }
 
-  by_raw = samples_by_raw(samples)
-  for sample in samples {
-    first = by_raw[sample.raw]
-    if first.reading != sample.reading { return (first, sample) }
+  var firsts = Map<Integer, Int>(), rivals = List<read Sample>()
+  for at, sample in samples {
+    invariant every raw, position in firsts {
+      0 <= position < samples.size and samples[position].raw == raw
+    }
+
+    invariant every done in samples[..at] {
+      firsts.has(done.raw)
+        and (done.reading == samples[firsts[done.raw]].reading
+          or (rivals.has(done) and rivals.has(samples[firsts[done.raw]])))
+    }
+
+    invariant rivals.is_empty() or starts_with_rivals(rivals)
+
+    first = samples[firsts.get_or_insert(sample.raw, at)]
+    if first.reading == sample.reading { continue }
+    rivals.push(first)
+    rivals.push(sample)
+    if extent is :first_two { break }
   }
 
-  none
+  rivals
 }

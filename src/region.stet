@@ -244,18 +244,18 @@ pub fn intersect(style: Style, samples: [Sample]) -> Intersection {
     every sample in samples { sample.raw == samples[0].raw }
   }
 
-  // Both readings of a tie are within half-either's fences, but one raw value can't have both.
-  if style is :half_either and find_rivals(samples) is some((a, b)) { return :conflict([a, b]) }
+  other = samples.first_where(sample => sample.raw != samples[0].raw)
 
-  proof one_reading_fits(style, samples)
-  first = samples.first() else return :unbounded
-  other = samples.first_where(sample => sample.raw != first.raw) else {
-    rival = samples.first_where(sample => sample.reading != first.reading) else return :unbounded
-    proof one_raw_has_one_reading(style, first, rival)
-    return :conflict([first, rival])
+  // A region's fences notice two readings of one raw value, except in two cases. Both readings of a
+  // tie are within half-either's fences, and with just one raw value there's no region.
+  if (style is :half_either or other is none) and find_rivals(samples, :first_two) is [a, b, ..] {
+    proof one_raw_has_one_reading(style, a, b)
+    return :conflict([a, b])
   }
 
-  var region = parallelogram(style, first, other)
+  proof one_reading_fits(style, samples)
+  second = other else return :unbounded
+  var region = parallelogram(style, samples[0], second)
   for at, sample in samples {
     invariant region.comes_from(style, samples)
     invariant every formula: Candidate {

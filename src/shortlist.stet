@@ -6,7 +6,7 @@
 import big { Integer }
 import ./choice { Pair, fits_without, includes, pair_of, rest_of }
 import ./formula { Candidate, Formula, Sample, agrees_with }
-import ./printed { samples_by_raw }
+import ./printed { find_rivals }
 import ./region { Region, intersect, is_conflict }
 import ./rounding { Style }
 
@@ -36,33 +36,14 @@ pub spec fn Shortlist.is_of(self, samples: [Sample]) -> Bool {
 pub fn Shortlist.new(style: Style, samples: [Sample]) -> Shortlist {
   claim result.style == style and result.is_of(samples)
 
+  var listed = Map<Frozen<Pair>, Sample>()
+
   // In half-either, a formula can give both readings of one raw value, and would miss neither.
-  listed = if style is :half_either { all_rivals(samples) } else { Map<Frozen<Pair>, Sample>() }
+  if style is :half_either {
+    for rival in find_rivals(samples, :all) { listed.put(pair_of(rival), rival) }
+  }
+
   Shortlist { style, listed, cleared: [] }
-}
-
-// Returns the samples whose raw values have more than one reading.
-fn all_rivals(samples: [Sample]) -> Map<Frozen<Pair>, Sample> {
-  claim every pair, sample in result { pair == pair_of(sample) and samples.has(sample) }
-  claim every sample in samples {
-    result.has(pair_of(sample)) or agrees_with(samples, sample.raw, sample.reading)
-  }
-
-  by_raw = samples_by_raw(samples)
-  var rivals = Map<Frozen<Pair>, Sample>()
-  for at, sample in samples {
-    invariant every done in samples[..at] {
-      done.reading == by_raw[done.raw].reading
-        or (rivals.has(pair_of(done)) and rivals.has(pair_of(by_raw[done.raw])))
-    }
-
-    first = by_raw[sample.raw]
-    if first.reading == sample.reading { continue }
-    rivals.put(pair_of(first), first)
-    rivals.put(pair_of(sample), sample)
-  }
-
-  rivals
 }
 
 // Returns samples that aren't left out and that conflict, or none if a formula fits all the rest.
