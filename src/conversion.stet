@@ -54,7 +54,9 @@ pub fn convert(recovery: Recovery, raw: Integer) -> Conversion {
   }
 
   (style, formula) = recovery.best() else panic("something fits")
-  if recovery.by_raw.get(raw) is some(sample) {
+
+  // A tie that's among the samples went the way that it was printed, which no formula can tell.
+  if recovery.overriding_sample(raw) is some(sample) {
     return Conversion { reading: sample.reading, lowest: sample.reading, highest: sample.reading }
   }
 

@@ -2,10 +2,15 @@
 import big { Integer }
 import ./formula { Sample, agrees_with, is_consistent }
 
+// Whether the map has a sample for each raw value, and nothing else.
+pub spec fn is_index_of(by_raw: Map<Integer, Sample>, samples: [Sample]) -> Bool {
+  (every raw, sample in by_raw { sample.raw == raw and samples.has(sample) })
+    and every sample in samples { by_raw.has(sample.raw) }
+}
+
 // Returns the first sample of each raw value.
 pub fn samples_by_raw(samples: [Sample]) -> Map<Integer, Sample> {
-  claim every raw, sample in result { sample.raw == raw and samples.has(sample) }
-  claim every sample in samples { result.has(sample.raw) }
+  claim is_index_of(result, samples)
 
   var by_raw = Map<Integer, Sample>()
   for sample in samples {

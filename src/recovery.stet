@@ -3,7 +3,7 @@ import big { Integer }
 import ./formula { Candidate, Formula, Sample }
 import ./fraction { Positive }
 import ./offer { Offer, has_all_slopes, simplest_offer }
-import ./printed { samples_by_raw }
+import ./printed { is_index_of, samples_by_raw }
 import ./region { Region, intersect, is_conflict }
 import ./rounding { Style }
 import ./spare { has_no_spare, without_spares }
@@ -35,14 +35,14 @@ pub type Recovery {
   pub readonly places: Size,
   pub readonly scale: Positive,
   pub readonly attempts: List<Attempt>,
-  // Only half-either needs this, so it's otherwise empty.
-  pub readonly by_raw: Map<Integer, Sample>,
+  by_raw: Map<Integer, Sample>?,  // This is for `overriding_sample`, and none if that needs no map.
 }
   claim @scale.value() == big.power(10, @places)
   claim every attempt in @attempts { attempt.is_right(@samples, @scale) }
-  claim every raw, sample in @by_raw { sample.raw == raw and @samples.has(sample) }
-  claim if any attempt in @attempts { attempt.style is :half_either } {
-    every sample in @samples { @by_raw.has(sample.raw) }
+  claim if @by_raw is some(by_raw) {
+    is_index_of(by_raw, @samples)
+  } else {
+    every attempt in @attempts { attempt.style is not :half_either }
   }
 
 // There aren't two different raw values, so nothing is known about the slope.
@@ -59,7 +59,7 @@ pub fn recover(styles: [Style], samples: [Sample], places: Size) -> Recovery {
   scale: Positive = Integer.from_int(10).pow(places)
   var attempts = List<Attempt>()
   for style in styles { attempts.push(try_style(style, samples, scale)) }
-  by_raw = if styles.has(:half_either) { samples_by_raw(samples) } else { Map<Integer, Sample>() }
+  by_raw = if styles.has(:half_either) { some(samples_by_raw(samples)) } else { none }
   Recovery { samples, places, scale, attempts, by_raw }
 }
 
@@ -80,6 +80,22 @@ fn try_style(style: Style, samples: [Sample], scale: Positive) -> Attempt {
 }
 
 pub fn Recovery.styles(self) -> List<Style> { @attempts.map(attempt => attempt.style) }
+
+// Returns the sample that has to be asked for this raw value's reading, in place of the formulas.
+//
+// A sample may be on a tie of half-either's, where the formulas allow a second reading that wasn't
+// printed. In every other style they give just the sample's own. So a run without half-either needs
+// no sample, and is spared the map, which is as large as the file.
+pub fn Recovery.overriding_sample(self, raw: Integer) -> read Sample? {
+  claim if result is some(sample) {
+    sample.raw == raw and @samples.has(sample)
+  } else {
+    (every attempt in @attempts { attempt.style is not :half_either })
+      or every sample in @samples { sample.raw != raw }
+  }
+
+  (try @by_raw).get(raw)
+}
 
 pub spec fn Attempt.offers(self, style: Style, formula: Formula) -> Bool {
   @style == style and @outcome is :fit(fit) and fit.offer.formula == formula
