@@ -4,8 +4,9 @@ import cli
 import io
 import system
 import ./conversion { convert }
+import ./finding { Finding, examine }
 import ./input { BadLine, Sheet, parse_value }
-import ./misprint { Allowance, Finding, examine }
+import ./misprint { Allowance }
 import ./recovery { TooFewSamples }
 import ./report
 import ./rounding { Style }
@@ -70,8 +71,8 @@ fn read_values(file: cli.FileOrDash) -> List<Integer> {
   values
 }
 
-fn require_a_fit(finding: Finding, named: [Style]) {
-  if finding.recovery.best() is none { fail Failure.conflict(report.conflict_text(finding, named)) }
+fn require_a_fit(finding: Finding) {
+  if finding.recovery.best() is none { fail Failure.conflict(report.conflict_text(finding)) }
 }
 
 // This comes before the answer, which isn't given unless the user has been told what it leaves out.
@@ -91,7 +92,7 @@ fn run_fit(samples: cli.FileOrDash, options: Options) {
   list_set_aside(finding)
   text = report.formulas_text(finding.recovery, options.decimal)
   io.with_stdout(add => add(text)) catch e { fail write_failure(e) }
-  require_a_fit(finding, options.rounding)
+  require_a_fit(finding)
 }
 
 // Whether two names lead to one file or pipe, as - and /dev/stdin do.
@@ -109,7 +110,7 @@ fn run_convert(samples: cli.FileOrDash, values: cli.FileOrDash, options: Options
   }
 
   finding = recover_from(samples, options)
-  require_a_fit(finding, options.rounding)
+  require_a_fit(finding)
 
   // Every value is read first, so that a bad line can't leave output that looks complete.
   raws = read_values(values)

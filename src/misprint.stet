@@ -1,11 +1,8 @@
 // Decides which samples --misprints sets aside, or why it can't help.
-import big { Integer }
 import ./choice {
   Pair, Pairs, has_same_pairs, includes, is_choice, is_smallest, needs_at_least, pair_of, rest_of,
 }
-import ./conversion { convert }
-import ./formula { Candidate, Sample }
-import ./recovery { Recovery, recover }
+import ./formula { Sample }
 import ./rounding { Style, styles_to_try }
 import ./search { smallest_choices }
 import ./spare { fewer_still_fit, something_fits }
@@ -16,14 +13,13 @@ pub type Allowance = Int where 1 <= it <= 10
 pub data Reject { sample: Sample, is_misprint: Bool }
 
 // Both lists are in the file's order.
-data Selection { accepted: List<Sample>, set_aside: List<Reject> }
+pub data Selection { accepted: List<Sample>, set_aside: List<Reject> }
 
+// What a conflict's message ends with. `floating_point` suggests half-either, and is the only one
+// that can apply without an allowance.
 pub type Obstacle = floating_point | not_enough(Allowance) | too_few
 
-// `recovery` is of the accepted samples. If there's an obstacle, that's all of them.
-pub data Finding { recovery: Recovery, set_aside: List<Reject> = [], obstacle: Obstacle? = none }
-
-spec fn is_in_any(styles: [Style], samples: [Sample], sample: Sample) -> Bool {
+pub spec fn is_in_any(styles: [Style], samples: [Sample], sample: Sample) -> Bool {
   any choice: Pairs {
     is_smallest(styles, samples, choice) and includes(choice, sample)
   }
@@ -35,7 +31,7 @@ spec fn is_in_all(styles: [Style], samples: [Sample], sample: Sample) -> Bool {
   }
 }
 
-spec fn are_sorted_out(
+pub spec fn are_sorted_out(
   styles: [Style],
   samples: [Sample],
   accepted: [Sample],
@@ -65,7 +61,7 @@ spec fn leaves_two_raws(styles: [Style], samples: [Sample]) -> Bool {
   }
 }
 
-spec fn first_obstacle(named: [Style], samples: [Sample], allowance: Allowance) -> Obstacle? {
+pub spec fn first_obstacle(named: [Style], samples: [Sample], allowance: Allowance) -> Obstacle? {
   styles = styles_to_try(named)
   if named.is_empty() and half_either_does_better(styles, samples, allowance) {
     :floating_point
@@ -78,47 +74,9 @@ spec fn first_obstacle(named: [Style], samples: [Sample], allowance: Allowance) 
   }
 }
 
-// Recovers the formulas. If the samples conflict and there's an allowance, it tries to do so
-// without the misprints. `named` has the styles that --rounding named.
-pub fn examine(named: [Style], samples: [Sample], places: Size, allowance: Allowance?) -> Finding {
-  spec tried = styles_to_try(named)
-
-  claim if fails {
-    every sample in samples { sample.raw == samples[0].raw }
-  }
-
-  claim if succeeds {
-    result.recovery.styles() == tried and result.recovery.places == places
-  }
-
-  claim if succeeds {
-    if allowance is some(limit) and not something_fits(tried, samples) {
-      result.obstacle == first_obstacle(named, samples, limit)
-    } else {
-      result.obstacle is none
-    }
-  }
-
-  claim if succeeds {
-    if allowance is none or something_fits(tried, samples) or result.obstacle is not none {
-      result.recovery.samples == samples and result.set_aside.is_empty()
-    } else {
-      are_sorted_out(tried, samples, result.recovery.samples, result.set_aside)
-        and result.recovery.best() is not none
-    }
-  }
-
-  styles = styles_to_try(named)
-  recovery = recover(styles, samples, places)
-  if recovery.best() is not none { return Finding { recovery } }
-  limit = allowance else return Finding { recovery }
-  selection = select(named, samples, limit) catch obstacle { return Finding { recovery, obstacle } }
-  Finding { recovery: recover(styles, selection.accepted, places), set_aside: selection.set_aside }
-}
-
 // Sets aside each sample that's in any smallest choice, or fails with the first obstacle that
 // applies.
-fn select(named: [Style], samples: [Sample], allowance: Allowance) -> Selection {
+pub fn select(named: [Style], samples: [Sample], allowance: Allowance) -> Selection {
   spec tried = styles_to_try(named)
 
   claim if fails obstacle {
@@ -214,43 +172,4 @@ proof fn found_choices_decide(styles: [Style], samples: [Sample], found: [Pairs]
 
   claim is_in_any(styles, samples, sample) == any own in found { own.has(pair_of(sample)) }
   claim is_in_all(styles, samples, sample) == every own in found { own.has(pair_of(sample)) }
-}
-
-// Whichever smallest choice holds the real typos, and whichever formula the lost program had, what
-// it printed for `raw` is in the range. So it printed exactly what's marked certain.
-pub proof fn covers_every_choice(
-  styles: List<Style>,
-  samples: List<Sample>,
-  finding: Finding,
-  typos: Pairs,
-  style: Style,
-  lost: Candidate,
-  raw: Integer,
-  printed: Integer,
-) {
-  require are_sorted_out(styles, samples, finding.recovery.samples, finding.set_aside)
-  require finding.recovery.styles() == styles, styles.has(style)
-  require is_smallest(styles, samples, typos)
-  require lost.also_prints(style, rest_of(samples, typos), raw, printed)
-
-  claim if convert(finding.recovery, raw) returns conversion {
-    conversion.lowest.value() <= printed.value() <= conversion.highest.value()
-      and if conversion.is_certain() { conversion.reading.value() == printed.value() }
-  }
-
-  accepted_are_in_rest(styles, samples, typos, finding.recovery.samples)
-  prove lost.also_prints(style, finding.recovery.samples, raw, printed)
-  prove any attempt in finding.recovery.attempts { attempt.style == style }
-}
-
-proof fn accepted_are_in_rest(
-  styles: [Style],
-  samples: [Sample],
-  choice: Pairs,
-  accepted: [Sample],
-) {
-  require is_smallest(styles, samples, choice)
-  require accepted == samples.filter(sample => not is_in_any(styles, samples, sample))
-
-  claim every sample in accepted { rest_of(samples, choice).has(sample) }
 }

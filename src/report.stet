@@ -4,13 +4,12 @@ import unicode
 import ./conflict { conflicting_group, is_suspect, others_fit }
 import ./conversion { Conversion, convert }
 import ./decimal_formula { DecimalFormula, in_decimals }
+import ./finding { Finding }
 import ./formula { Formula, Sample }
 import ./fraction { Fraction, Interval, Limit }
-import ./misprint { Finding, Obstacle, Reject }
+import ./misprint { Obstacle, Reject }
 import ./reading { format_reading }
 import ./recovery { Attempt, Recovery }
-import ./rounding { Style }
-import ./spare { nothing_fits, something_fits }
 
 fn formula_text(formula: Formula) -> Text {
   spec add = formula.add.value()
@@ -114,37 +113,27 @@ fn conflict_line(recovery: Recovery, sample: Sample) -> Text {
 const floating_point_hint =
   "\nif the lost program used floating point, try --rounding half-either, which fits"
 
-fn hint(named: [Style], samples: [Sample]) -> Str {
-  spec is_due = named.is_empty() and something_fits([:half_either], samples)
+fn ending(obstacle: Obstacle?) -> Text {
+  claim if obstacle is none { result == "" }
+  claim if obstacle == :floating_point { result == floating_point_hint }
 
-  claim result == if is_due { floating_point_hint } else { "" }
-
-  if named.is_empty() and not nothing_fits([:half_either], samples) {
-    floating_point_hint
-  } else {
-    ""
-  }
-}
-
-fn obstacle_text(obstacle: Obstacle) -> Text {
   match obstacle {
-    :floating_point => floating_point_hint
-    :not_enough(allowance) => "\n--misprints {allowance} is not enough"
-    :too_few => "\ntoo few samples to tell which are wrong"
+    none => ""
+    some(:floating_point) => floating_point_hint
+    some(:not_enough(allowance)) => "\n--misprints {allowance} is not enough"
+    some(:too_few) => "\ntoo few samples to tell which are wrong"
   }
 }
 
 // Returns the message for when nothing fits, with a line for each sample that's in conflict.
-// `named` has the styles that --rounding named.
-pub fn conflict_text(finding: Finding, named: [Style]) -> Text {
+pub fn conflict_text(finding: Finding) -> Text {
   recovery = finding.recovery
   var text = "no formula fits, because these samples conflict:"
   for sample in conflicting_group(recovery).sorted_by(sample => sample.line) {
     text.add(conflict_line(recovery, sample))
   }
 
-  if finding.obstacle is some(obstacle) { return text + obstacle_text(obstacle) }
-  text + hint(named, recovery.samples)
+  text + ending(finding.obstacle)
 }
 
 fn reject_line(recovery: Recovery, reject: Reject) -> Text {
