@@ -1,9 +1,11 @@
 // Converts a raw value, and works out how sure the result is.
 import big { Integer }
+import ./corner { steps_inside }
+import ./fence { gap, reaches }
 import ./formula { Candidate, Sample }
-import ./fraction { Side }
+import ./fraction { Limit, Side }
 import ./recovery { Recovery }
-import ./region { Region, gets_to_reading }
+import ./region { Region }
 import ./rounding { Style }
 
 // `reading` is the best formula's. The other two cover every formula that fits, in every style.
@@ -158,4 +160,47 @@ fn extreme_reading(region: Region, raw: Integer, side: Side) -> Integer {
 
 spec fn stops_at(extreme: Integer, side: Side, reading: Integer) -> Bool {
   if side is :low { reading.value() >= extreme.value() } else { reading.value() <= extreme.value() }
+}
+
+// If a region attains a limit, one of its formulas gets as far as the reading that it starts with.
+proof fn gets_to_reading(region: Region, raw: Integer, side: Side, limit: Limit, reading: Integer) {
+  require region.is_tight(),
+    region.attains(raw, limit),
+    region.style.starts_with(limit, side, reading)
+
+  spec far = side.opposite()
+  spec is_got_to = any formula: Candidate {
+    region.admits(formula)
+      and region.style.allows(reading, far, formula.top_at(raw), formula.divide)
+  }
+
+  claim is_got_to
+
+  prove every border: Candidate {
+    every inside: Candidate {
+      if gap(border, raw, limit.value) == 0
+          and reaches(region.fences, border, limit.is_open)
+          and region.admits(inside) {
+        is_got_to
+      }
+    }
+  } by {
+    rounding.margins_add_up(
+      region.style,
+      reading,
+      far,
+      limit.value,
+      border.top_at(raw),
+      border.divide,
+    )
+    if limit.is_open and reaches(region.fences, border, true) and region.admits(inside) {
+      spec spare = region.style.margin(reading, far, border.top_at(raw), border.divide)
+      spec lack = -region.style.margin(reading, far, inside.top_at(raw), inside.divide)
+      spec weight = max(lack, 0) + 1
+      spec near = border.mixed(weight, inside, 1)
+      steps_inside(region.fences, border, weight, inside, 1)
+      prove region.style.margin(reading, far, near.top_at(raw), near.divide)
+        == weight * spare - lack
+    }
+  }
 }

@@ -1,7 +1,9 @@
 // Picks the simplest formula from a region.
+import ./corner { steps_inside }
+import ./fence { reaches }
 import ./formula { Candidate, Formula, Sample }
-import ./fraction { Fraction, Interval, Positive, product_sign }
-import ./region { Region, has_slope_within }
+import ./fraction { Fraction, Interval, Limit, Positive, Side, product_sign }
+import ./region { Region }
 import ./stern_brocot { simplest }
 
 // These are in the display's own units, while a sample and a region count in its last digit.
@@ -96,4 +98,59 @@ proof fn scaling_keeps_order(
   prove before * slope.bottom.value() == after * formula.divide
   product_sign(before, slope.bottom.value())
   product_sign(after, formula.divide)
+}
+
+proof fn has_slope_within(region: Region, slopes: Interval, top: Int, bottom: Int) {
+  require region.is_tight(), region.attains_slope(slopes.low), region.attains_slope(slopes.high)
+  require bottom > 0, slopes.holds(top, bottom)
+
+  claim region.has_slope(top, bottom)
+
+  prove every inside: Candidate {
+    if region.admits(inside) { region.has_slope(top, bottom) }
+  } by {
+    if inside.multiply * bottom >= top * inside.divide {
+      has_slopes_between(region, slopes.low, :low, inside, top, bottom)
+    } else {
+      has_slopes_between(region, slopes.high, :high, inside, top, bottom)
+    }
+  }
+}
+
+// A slope that's within the limit is found on the way from the limit's corner to a formula inside.
+proof fn has_slopes_between(
+  region: Region,
+  limit: Limit,
+  side: Side,
+  inside: Candidate,
+  top: Int,
+  bottom: Int,
+) {
+  spec beyond = inside.multiply * bottom - top * inside.divide
+  spec inside_gap = if side is :low { beyond } else { -beyond }
+
+  require region.attains_slope(limit), region.admits(inside)
+  require bottom > 0, limit.admits(side, top, bottom), inside_gap >= 0
+
+  claim region.has_slope(top, bottom)
+
+  prove every border: Candidate {
+    if limit.value.gap_to(border.multiply, border.divide) == 0
+        and reaches(region.fences, border, limit.is_open) {
+      region.has_slope(top, bottom)
+    }
+  } by {
+    spec short = top * border.divide - border.multiply * bottom
+    spec border_gap = if side is :low { short } else { -short }
+    if limit.value.gap_to(border.multiply, border.divide) == 0
+        and reaches(region.fences, border, limit.is_open) {
+      product_sign(short, limit.value.bottom.value())
+      product_sign(limit.value.gap_to(top, bottom), border.divide)
+      if border_gap > 0 {
+        spec between = border.mixed(inside_gap, inside, border_gap)
+        steps_inside(region.fences, border, inside_gap, inside, border_gap)
+        prove between.multiply * bottom == top * between.divide
+      }
+    }
+  }
 }

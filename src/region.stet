@@ -1,16 +1,16 @@
 // Intersects the samples' inequalities. The slopes and offsets that satisfy them all form a convex
 // polygon, which may be as thin as a segment or a point, and may leave out some of its edges.
 import big { Integer }
-import ./corner { forms_polygon, is_corner, is_edge, is_polygon, middle_of, steps_inside }
+import ./corner { forms_polygon, is_corner, is_edge, is_polygon, middle_of }
 import ./fence { Fence, all_admit, gap, implied_limit, keeps_to, reaches, slope_limit }
 import ./formula { Candidate, Formula, Sample }
-import ./fraction { Fraction, Interval, Limit, Positive, Side, product_sign }
+import ./fraction { Fraction, Interval, Limit, Positive, Side }
 import ./printed { find_rivals }
 import ./rounding { Style }
 
 // `fences` are the polygon's edges, in order around it: the low ones by their raw values, and then
 // the high ones. Neighbors meet at a corner, and the last is a neighbor of the first.
-pub type Region { pub readonly style: Style, fences: List<Fence> }
+pub type Region { pub readonly style: Style, pub readonly fences: List<Fence> }
 
 pub spec fn Region.admits(self, formula: Candidate) -> Bool { all_admit(@fences, formula) }
 
@@ -280,110 +280,6 @@ fn parallelogram(style: Style, a: Sample, b: Sample) -> Region {
       Fence(style, left, :high),
       Fence(style, right, :high),
     ],
-  }
-}
-
-// If a region attains a limit, one of its formulas gets as far as the reading that it starts with.
-pub proof fn gets_to_reading(
-  region: Region,
-  raw: Integer,
-  side: Side,
-  limit: Limit,
-  reading: Integer,
-) {
-  require region.is_tight(),
-    region.attains(raw, limit),
-    region.style.starts_with(limit, side, reading)
-
-  spec far = side.opposite()
-  spec is_got_to = any formula: Candidate {
-    region.admits(formula)
-      and region.style.allows(reading, far, formula.top_at(raw), formula.divide)
-  }
-
-  claim is_got_to
-
-  prove every border: Candidate {
-    every inside: Candidate {
-      if gap(border, raw, limit.value) == 0
-          and reaches(region.fences, border, limit.is_open)
-          and region.admits(inside) {
-        is_got_to
-      }
-    }
-  } by {
-    rounding.margins_add_up(
-      region.style,
-      reading,
-      far,
-      limit.value,
-      border.top_at(raw),
-      border.divide,
-    )
-    if limit.is_open and reaches(region.fences, border, true) and region.admits(inside) {
-      spec spare = region.style.margin(reading, far, border.top_at(raw), border.divide)
-      spec lack = -region.style.margin(reading, far, inside.top_at(raw), inside.divide)
-      spec weight = max(lack, 0) + 1
-      spec near = border.mixed(weight, inside, 1)
-      steps_inside(region.fences, border, weight, inside, 1)
-      prove region.style.margin(reading, far, near.top_at(raw), near.divide)
-        == weight * spare - lack
-    }
-  }
-}
-
-pub proof fn has_slope_within(region: Region, slopes: Interval, top: Int, bottom: Int) {
-  require region.is_tight(), region.attains_slope(slopes.low), region.attains_slope(slopes.high)
-  require bottom > 0, slopes.holds(top, bottom)
-
-  claim region.has_slope(top, bottom)
-
-  prove every inside: Candidate {
-    if region.admits(inside) { region.has_slope(top, bottom) }
-  } by {
-    if inside.multiply * bottom >= top * inside.divide {
-      has_slopes_between(region, slopes.low, :low, inside, top, bottom)
-    } else {
-      has_slopes_between(region, slopes.high, :high, inside, top, bottom)
-    }
-  }
-}
-
-// A slope that's within the limit is found on the way from the limit's corner to a formula inside.
-proof fn has_slopes_between(
-  region: Region,
-  limit: Limit,
-  side: Side,
-  inside: Candidate,
-  top: Int,
-  bottom: Int,
-) {
-  spec beyond = inside.multiply * bottom - top * inside.divide
-  spec inside_gap = if side is :low { beyond } else { -beyond }
-
-  require region.attains_slope(limit), region.admits(inside)
-  require bottom > 0, limit.admits(side, top, bottom), inside_gap >= 0
-
-  claim region.has_slope(top, bottom)
-
-  prove every border: Candidate {
-    if limit.value.gap_to(border.multiply, border.divide) == 0
-        and reaches(region.fences, border, limit.is_open) {
-      region.has_slope(top, bottom)
-    }
-  } by {
-    spec short = top * border.divide - border.multiply * bottom
-    spec border_gap = if side is :low { short } else { -short }
-    if limit.value.gap_to(border.multiply, border.divide) == 0
-        and reaches(region.fences, border, limit.is_open) {
-      product_sign(short, limit.value.bottom.value())
-      product_sign(limit.value.gap_to(top, bottom), border.divide)
-      if border_gap > 0 {
-        spec between = border.mixed(inside_gap, inside, border_gap)
-        steps_inside(region.fences, border, inside_gap, inside, border_gap)
-        prove between.multiply * bottom == top * between.divide
-      }
-    }
   }
 }
 
