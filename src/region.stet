@@ -58,14 +58,20 @@ fn Region.fence(self, at: Int) -> read Fence {
   @fences[at.floor_mod(@fences.size)]
 }
 
-// Returns the exact limit of the values that the region's formulas have at `raw`. It's reached at
-// the corner where a fence for `raw` would be inserted.
-pub fn Region.limit(self, raw: Integer, side: Side) -> Limit {
+// Two neighboring edges, and the limit that they put on the value at some raw number.
+data Corner { a: read Fence, b: read Fence, limit: Limit }
+
+// Returns the corner where the values at `raw` go furthest to this side. That's where a fence for
+// `raw` would be inserted.
+fn Region.furthest_corner(self, raw: Integer, side: Side) -> Corner {
+  claim @fences.has(result.a) and @fences.has(result.b)
   claim every formula: Candidate {
-    if @admits(formula) { keeps_to(formula, raw, side, result) }
+    if result.a.admits(formula) and result.b.admits(formula) {
+      keeps_to(formula, raw, side, result.limit)
+    }
   }
 
-  claim if @is_tight() { @attains(raw, result) }
+  claim if @is_tight() { @attains(raw, result.limit) }
 
   at = @position(raw, side)
   a = @fence(at - 1)
@@ -74,7 +80,18 @@ pub fn Region.limit(self, raw: Integer, side: Side) -> Limit {
     is_corner(@fences, a, b) and is_edge(@fences, a) and is_edge(@fences, b)
   }
 
-  implied_limit(a, b, raw, side) else panic("a region is bounded")
+  Corner { a, b, limit: implied_limit(a, b, raw, side) else panic("a region is bounded") }
+}
+
+// Returns the exact limit of the values that the region's formulas have at `raw`.
+pub fn Region.limit(self, raw: Integer, side: Side) -> Limit {
+  claim every formula: Candidate {
+    if @admits(formula) { keeps_to(formula, raw, side, result) }
+  }
+
+  claim if @is_tight() { @attains(raw, result) }
+
+  @furthest_corner(raw, side).limit
 }
 
 // Returns the region's slopes. The extremes are at the two corners where low fences meet high ones.
@@ -165,10 +182,7 @@ fn Region.opponents(self, fence: Fence) -> (Fence, Fence)? {
 
   raw = fence.sample.raw
   side = fence.side.opposite()
-  at = @position(raw, side)
-  a = @fence(at - 1)
-  b = @fence(at)
-  limit = implied_limit(a, b, raw, side) else panic("a region is bounded")
+  Corner { a, b, limit } = @furthest_corner(raw, side)
   left = limit.paired_with(side, fence.limit)
   if not left.is_empty() { return none }
   prove every formula: Candidate { not left.holds(formula.top_at(raw), formula.divide) } by {
