@@ -1,9 +1,9 @@
 // Words the results.
 import big { Integer }
 import unicode
-import ./conflict { conflicting_group, is_suspect, others_fit }
 import ./conversion { Conversion, convert }
 import ./decimal_formula { DecimalFormula, in_decimals }
+import ./explanation { conflicting_group, is_suspect, others_fit }
 import ./finding { Finding }
 import ./formula { Formula, Sample }
 import ./fraction { Fraction, Interval, Limit }
