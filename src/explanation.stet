@@ -1,8 +1,8 @@
 // Explains why nothing fits. Each style has its own conflict, and this finds one for them all.
+import ./conflict { is_conflict, nothing_fits }
 import ./formula { Candidate, Sample }
 import ./recovery { Recovery }
-import ./region { is_conflict }
-import ./spare { has_no_spare, nothing_fits, without_spares }
+import ./spare { has_no_spare, without_spares }
 
 // Returns samples that no formula reproduces in any style that was tried. None of them is spare.
 pub fn conflicting_group(recovery: Recovery) -> List<Sample> {

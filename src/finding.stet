@@ -2,12 +2,12 @@
 // fits, what stands in the way.
 import big { Integer }
 import ./choice { Pairs, is_smallest, rest_of }
+import ./conflict { nothing_fits, something_fits }
 import ./conversion { convert }
 import ./formula { Candidate, Sample }
 import ./misprint { Allowance, Obstacle, Reject, are_sorted_out, first_obstacle, is_in_any, select }
 import ./recovery { Recovery, recover }
 import ./rounding { Style, styles_to_try }
-import ./spare { nothing_fits, something_fits }
 
 // `recovery` is of the accepted samples. If there's an obstacle, that's all of them.
 pub data Finding { recovery: Recovery, set_aside: List<Reject> = [], obstacle: Obstacle? = none }

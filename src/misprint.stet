@@ -2,10 +2,10 @@
 import ./choice {
   Pair, Pairs, has_same_pairs, includes, is_choice, is_smallest, needs_at_least, pair_of, rest_of,
 }
+import ./conflict { fewer_still_fit, something_fits }
 import ./formula { Sample }
 import ./rounding { Style, styles_to_try }
 import ./search { smallest_choices }
-import ./spare { fewer_still_fit, something_fits }
 
 pub type Allowance = Int where 1 <= it <= 10
 

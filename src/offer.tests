@@ -1,6 +1,6 @@
+import ./conflict { intersect }
 import ./helpers { formula_of, integer, samples_of, small }
 import ./model { Printout, model_gives, model_round, model_slope_fits }
-import ./region { intersect }
 import ./rounding { Style }
 
 fn offer_for(style: Style, pairs: [(Int, Int)], scale: Int) -> Offer? {

@@ -1,10 +1,11 @@
 // Tries each rounding style on the samples.
 import big { Integer }
+import ./conflict { intersect, is_conflict }
 import ./formula { Candidate, Formula, Sample }
 import ./fraction { Positive }
 import ./offer { Offer, has_all_slopes, simplest_offer }
 import ./printed { is_index_of, samples_by_raw }
-import ./region { Region, intersect, is_conflict }
+import ./region { Region }
 import ./rounding { Style }
 import ./spare { has_no_spare, without_spares }
 

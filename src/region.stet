@@ -1,11 +1,10 @@
-// Intersects the samples' inequalities. The slopes and offsets that satisfy them all form a convex
-// polygon, which may be as thin as a segment or a point, and may leave out some of its edges.
+// The slopes and offsets that satisfy the samples' inequalities. They form a convex polygon, which
+// may be as thin as a segment or a point, and may leave out some of its edges.
 import big { Integer }
-import ./corner { forms_polygon, is_corner, is_edge, is_polygon, middle_of }
+import ./corner { is_corner, is_edge, is_polygon, middle_of }
 import ./fence { Fence, all_admit, gap, implied_limit, keeps_to, reaches, slope_limit }
 import ./formula { Candidate, Formula, Sample }
 import ./fraction { Fraction, Interval, Limit, Positive, Side }
-import ./printed { find_rivals }
 import ./rounding { Style }
 
 // `fences` are the polygon's edges, in order around it: the low ones by their raw values, and then
@@ -38,8 +37,22 @@ pub spec fn Region.has_slope(self, top: Int, bottom: Int) -> Bool {
   }
 }
 
-spec fn Region.comes_from(self, style: Style, samples: [Sample]) -> Bool {
+pub spec fn Region.comes_from(self, style: Style, samples: [Sample]) -> Bool {
   @style == style and every fence in @fences { fence.style == style and samples.has(fence.sample) }
+}
+
+// Returns the region of two samples whose raw values differ.
+pub fn parallelogram(style: Style, a: Sample, b: Sample) -> Region {
+  (left, right) = if a.raw.compare(b.raw) < 0 { (a, b) } else { (b, a) }
+  Region {
+    style,
+    fences: [
+      Fence(style, left, :low),
+      Fence(style, right, :low),
+      Fence(style, left, :high),
+      Fence(style, right, :high),
+    ],
+  }
 }
 
 // Where a fence with this raw value and side belongs in the order.
@@ -193,7 +206,7 @@ fn Region.opponents(self, fence: Fence) -> (Fence, Fence)? {
 }
 
 // Keeps just the formulas that reproduce the sample, or returns two samples that it conflicts with.
-fn Region.narrow(edit self, sample: Sample) -> (Sample, Sample)? {
+pub fn Region.narrow(edit self, sample: Sample) -> (Sample, Sample)? {
   proved require every fence in @fences { fence.style == @style }
 
   claim @style == old @style
@@ -202,7 +215,7 @@ fn Region.narrow(edit self, sample: Sample) -> (Sample, Sample)? {
   }
 
   claim if result is some((a, b)) {
-    is_conflict(@style, [a, b, sample])
+    (every formula: Candidate { not formula.prints_each(@style, [a, b, sample]) })
       and @fences.any(fence => fence.sample == a)
       and @fences.any(fence => fence.sample == b)
   }
@@ -228,104 +241,13 @@ fn Region.narrow(edit self, sample: Sample) -> (Sample, Sample)? {
   none
 }
 
-pub type Intersection =
-  | region(Region)
-  | conflict(List<Sample>)
-  | unbounded  // There aren't two different raw values, so every slope fits.
-
-// Whether no formula at all reproduces these samples in this style.
-pub spec fn is_conflict(style: Style, group: [Sample]) -> Bool {
-  every formula: Candidate { not formula.fits(style, group) }
-}
-
-pub fn intersect(style: Style, samples: [Sample]) -> Intersection {
-  claim if result is :region(region) {
-    region.style == style
-      and region.is_tight()
-      and every formula: Candidate { region.admits(formula) == formula.fits(style, samples) }
-  }
-
-  claim if result is :conflict(group) {
-    group.size <= 3 and is_conflict(style, group) and every sample in group { samples.has(sample) }
-  }
-
-  // So there's a conflict exactly when no formula fits.
-  claim if result is not :conflict(_) {
-    any formula: Candidate { formula.fits(style, samples) }
-  }
-
-  claim if result is :unbounded {
-    every sample in samples { sample.raw == samples[0].raw }
-  }
-
-  other = samples.first_where(sample => sample.raw != samples[0].raw)
-
-  // A region's fences notice two readings of one raw value, except in two cases. Both readings of a
-  // tie are within half-either's fences, and with just one raw value there's no region.
-  if (style is :half_either or other is none) and find_rivals(samples, :first_two) is [a, b, ..] {
-    proof one_raw_has_one_reading(style, a, b)
-    return :conflict([a, b])
-  }
-
-  proof one_reading_fits(style, samples)
-  second = other else return :unbounded
-  var region = parallelogram(style, samples[0], second)
-  for at, sample in samples {
-    invariant region.comes_from(style, samples)
-    invariant every formula: Candidate {
-      if region.admits(formula) { formula.prints_each(style, samples[..at]) }
-    }
-
-    if region.narrow(sample) is some((a, b)) { return :conflict([a, b, sample]) }
-  }
-
-  if not forms_polygon(region.fences) { panic("a region's fences are its edges") }
-  :region(region)
-}
-
-// Returns the region of two samples whose raw values differ.
-fn parallelogram(style: Style, a: Sample, b: Sample) -> Region {
-  (left, right) = if a.raw.compare(b.raw) < 0 { (a, b) } else { (b, a) }
-  Region {
-    style,
-    fences: [
-      Fence(style, left, :low),
-      Fence(style, right, :low),
-      Fence(style, left, :high),
-      Fence(style, right, :high),
-    ],
-  }
-}
-
-proof fn one_reading_fits(style: Style, samples: [Sample]) {
-  claim if every sample in samples { sample.reading == samples[0].reading } {
-    any formula: Candidate { formula.fits(style, samples) }
-  }
-
-  spec level = if samples.size == 0 { 0 } else { samples[0].reading.value() }
-  prove if every sample in samples { sample.reading == samples[0].reading } {
-    Candidate { multiply: 0, add: level, divide: 1 }.fits(style, samples)
-  }
-}
-
-proof fn one_raw_has_one_reading(style: Style, a: Sample, b: Sample) {
-  require a.raw == b.raw, a.reading != b.reading
-
-  claim is_conflict(style, [a, b])
-
-  a.reading.equals_by_value(b.reading)
-  prove every formula: Candidate {
-    if style is not :half_either and formula.prints(style, a.raw, a.reading) {
-      not formula.prints(style, b.raw, b.reading)
-    }
-  }
-}
-
 proof fn fences_conflict(a: Fence, b: Fence, c: Fence) {
   require a.style == c.style, b.style == c.style
   require every formula: Candidate {
     not (a.admits(formula) and b.admits(formula) and c.admits(formula))
   }
 
-  claim is_conflict(c.style, [a.sample, b.sample, c.sample])
+  claim every formula: Candidate {
+    not formula.prints_each(c.style, [a.sample, b.sample, c.sample])
+  }
 }

@@ -3,8 +3,8 @@ import ./choice {
   Pair, Pairs, fits_without, has_same_pairs, includes, is_choice, is_smallest, is_within,
   needs_at_least, pair_of,
 }
+import ./conflict { is_conflict }
 import ./formula { Sample }
-import ./region { is_conflict }
 import ./rounding { Style }
 import ./shortlist { Shortlist }
 

@@ -5,9 +5,9 @@
 // other sample, which is remembered, or some that it misses join the shortlist.
 import big { Integer }
 import ./choice { Pair, fits_without, includes, pair_of, rest_of }
+import ./conflict { intersect, is_conflict }
 import ./formula { Candidate, Formula, Sample, agrees_with }
 import ./printed { find_rivals }
-import ./region { Region, intersect, is_conflict }
 import ./rounding { Style }
 
 // How many misses join at once. More would save passes over the file, but slow every intersection.

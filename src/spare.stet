@@ -1,31 +1,11 @@
 // Trims a conflict down to the samples that it needs.
-import ./formula { Candidate, Sample }
-import ./region { intersect, is_conflict }
+import ./conflict { conflicts_in_all, fewer_still_fit, nothing_fits, something_fits }
+import ./formula { Sample }
 import ./rounding { Style }
-
-pub spec fn conflicts_in_all(styles: [Style], samples: [Sample]) -> Bool {
-  every style in styles { is_conflict(style, samples) }
-}
-
-pub spec fn something_fits(styles: [Style], samples: [Sample]) -> Bool {
-  any style in styles {
-    any formula: Candidate { formula.fits(style, samples) }
-  }
-}
 
 // Whether leaving out any one of the samples would let a formula fit the rest.
 pub spec fn has_no_spare(styles: [Style], group: [Sample]) -> Bool {
   every at in 0..group.size { something_fits(styles, group.without(at)) }
-}
-
-pub fn nothing_fits(styles: [Style], samples: [Sample]) -> Bool {
-  claim if result { conflicts_in_all(styles, samples) } else { something_fits(styles, samples) }
-
-  for style in styles {
-    if intersect(style, samples) is not :conflict(_) { return false }
-  }
-
-  true
 }
 
 // Leaves out each sample that the others conflict without.
@@ -53,10 +33,4 @@ pub fn without_spares(styles: [Style], conflict: [Sample]) -> List<Sample> {
   }
 
   group
-}
-
-pub proof fn fewer_still_fit(styles: [Style], samples: [Sample], fewer: [Sample]) {
-  require something_fits(styles, samples), every sample in fewer { samples.has(sample) }
-
-  claim something_fits(styles, fewer)
 }
