@@ -5,7 +5,9 @@ import ./fraction { Fraction }
 import ./reading { Reading }
 import ./recovery { Recovery }
 import ./rounding { Style }
-import ./significant { Length, Way, has_no_trailing_zero, is_rounding_of, to_length }
+import ./significant {
+  Length, Way, has_no_trailing_zero, is_rounding_of, max_length, min_length, to_length,
+}
 
 // Stands for raw * gain + offset.
 pub data DecimalFormula { gain: Reading, offset: Reading }
@@ -13,19 +15,31 @@ pub data DecimalFormula { gain: Reading, offset: Reading }
 // How many significant digits to give the gain and the offset, and which way to round each.
 data Recipe { length: Length, gain: Way, offset: Way }
 
-// Recipes are tried from the lowest rank up.
+// The ways to round the gain and the offset, in the order that they're tried at each length.
+const ways: List<(Way, Way)> = [
+  (:nearest, :nearest),
+  (:nearest, :other),
+  (:other, :nearest),
+  (:other, :other),
+]
+
+const recipe_count = (max_length - min_length + 1) * ways.size
+
+// Recipes are tried from the lowest rank up. The length counts for most, and the offset's way for
+// least. This doesn't read the order from `ways`, so that the claims check it.
 spec fn Recipe.rank(self) -> Int {
-  4 * (@length - 8)
+  ways.size * (@length - min_length)
     + (if @gain is :other { 2 } else { 0 })
     + (if @offset is :other { 1 } else { 0 })
 }
 
 fn Recipe.with_rank(rank: Int) -> Recipe {
-  require 0 <= rank < 32
+  require 0 <= rank < recipe_count
 
   claim every recipe: Recipe { (recipe.rank() == rank) == (recipe == result) }
 
-  Recipe { length: 8 + rank / 4, gain: Way.all[rank / 2 % 2], offset: Way.all[rank % 2] }
+  (gain, offset) = ways[rank % ways.size]
+  Recipe { length: min_length + rank / ways.size, gain, offset }
 }
 
 spec fn DecimalFormula.is_rounding_of(self, formula: Formula, recipe: Recipe) -> Bool {
@@ -91,10 +105,11 @@ pub fn in_decimals(recovery: Recovery, style: Style, formula: Formula) -> Decima
   }
 
   // No row gets more digits, or a number that's further off, unless it needs them.
-  spec plainest = DecimalFormula.of(formula, Recipe { length: 8, gain: :nearest, offset: :nearest })
+  spec plainest =
+    DecimalFormula.of(formula, Recipe { length: min_length, gain: :nearest, offset: :nearest })
   claim if plainest.fits(recovery, style) { result == plainest }
 
-  for rank in 0..32 {
+  for rank in 0..recipe_count {
     invariant every earlier: Recipe {
       if earlier.rank() < rank {
         not DecimalFormula.of(formula, earlier).fits(recovery, style)

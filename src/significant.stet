@@ -4,7 +4,10 @@ import ./fraction { Fraction }
 import ./reading { Reading }
 import ./rounding { Style }
 
-pub type Length = Int where 8 <= it <= 15
+// How many significant digits a gain or an offset may have.
+pub const min_length = 8
+pub const max_length = 15
+pub type Length = Int where min_length <= it <= max_length
 
 // Which of the two numbers on either side of a fraction to take. At a tie, the nearest is the one
 // that's further from zero. If the fraction is exact, both ways leave it as it is.
@@ -15,6 +18,15 @@ spec fn Way.rounds(self, top: Int, bottom: Int, digits: Int) -> Bool {
   is_nearest = Style.half_away.rounds(top, bottom, digits)
   error = (digits * bottom - top).abs()
   if self is :nearest { is_nearest } else { error == 0 or (error < bottom and not is_nearest) }
+}
+
+// The least that a number's significant digits can come to, counted in the last of them.
+const least_digits = 10.pow(min_length - 1)
+
+// A number that's rounded this way is off by at most one part in this many. The nearest is within
+// half of its last digit, and the other within a whole one.
+spec fn Way.precision(self) -> Int {
+  if self is :nearest { 2 * least_digits } else { least_digits }
 }
 
 // Whether top / bottom has `length` digits before its point, once that's moved right by `shift`
@@ -117,7 +129,7 @@ pub fn to_length(value: Fraction, length: Length, way: Way) -> Reading {
   claim has_no_trailing_zero(result)
 
   // So no number changes its sign or is lost as zero, however small it is.
-  claim is_close_to(result, top, bottom, if way is :nearest { 20_000_000 } else { 10_000_000 })
+  claim is_close_to(result, top, bottom, way.precision())
 
   if value.top.is_zero() { return Reading { digits: value.top, places: 0 } }
   shift = shift_to_length(value, length)
@@ -177,7 +189,7 @@ proof fn rounding_is_close(
   require bottom > 0, has_length(top, bottom, shift, length)
   require is_rounding_at(number, top, bottom, way, shift, digits)
 
-  spec parts = if way is :nearest { 20_000_000 } else { 10_000_000 }
+  spec parts = way.precision()
 
   claim is_close_to(number, top, bottom, parts)
 
