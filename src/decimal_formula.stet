@@ -2,7 +2,7 @@
 import big { Integer, power }
 import ./formula { Candidate, Formula }
 import ./fraction { Fraction }
-import ./reading { Reading }
+import ./plain_decimal { PlainDecimal }
 import ./recovery { Recovery }
 import ./rounding { Style }
 import ./significant {
@@ -10,7 +10,7 @@ import ./significant {
 }
 
 // Stands for raw * gain + offset.
-pub data DecimalFormula { gain: Reading, offset: Reading }
+pub data DecimalFormula { gain: PlainDecimal, offset: PlainDecimal }
 
 // How many significant digits to give the gain and the offset, and which way to round each.
 data Recipe { length: Length, gain: Way, offset: Way }

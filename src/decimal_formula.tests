@@ -1,19 +1,19 @@
 import ./helpers { formula_of, integer, samples_of }
-import ./reading { format_reading }
+import ./plain_decimal { format_decimal }
 import ./recovery { recover }
 
 // Returns the gain and the offset, with a space between them.
 fn offered(style: Style, formula: Formula, pairs: [(Int, Int)], places: Size = 0) -> Text? {
   DecimalFormula { gain, offset } =
     try in_decimals(recover([style], samples_of(pairs), places), style, formula)
-  "{format_reading(gain.digits, gain.places)} {format_reading(offset.digits, offset.places)}"
+  "{format_decimal(gain.digits, gain.places)} {format_decimal(offset.digits, offset.places)}"
 }
 
 test "the gain and the offset are each divided and rounded" {
   recovery = recover([:half_even], samples_of([(0, -400), (322, 3), (1001, 851)]), 1)
   expect in_decimals(recovery, :half_even, formula_of(6, -1919, 48)) == DecimalFormula {
-    gain: Reading { digits: integer(125), places: 3 },
-    offset: Reading { digits: integer(-39_979_167), places: 6 },
+    gain: PlainDecimal { digits: integer(125), places: 3 },
+    offset: PlainDecimal { digits: integer(-39_979_167), places: 6 },
   }
 }
 

@@ -2,7 +2,7 @@
 import big { Integer }
 import system
 import ./formula { Sample }
-import ./reading { is_decimal, parse_reading, places_in, spells }
+import ./plain_decimal { is_decimal, parse_decimal, places_in, spells }
 
 pub type Problem =
   | not_text
@@ -153,7 +153,7 @@ pub fn Sheet.add_line(edit self, line: Int, bytes: [u8]) {
 
   [raw_text, reading_text] = fields else fail BadLine { line, problem: :not_a_pair }
   raw = parse_raw(line, raw_text)
-  reading = parse_reading(reading_text) else fail BadLine { line, problem: :bad_reading }
+  reading = parse_decimal(reading_text) else fail BadLine { line, problem: :bad_reading }
   if @samples.first() is some(first) and reading.places != @places {
     fail BadLine { line, problem: :mixed_places(reading.places, first.line, @places) }
   }

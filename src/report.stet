@@ -8,7 +8,7 @@ import ./finding { Finding }
 import ./formula { Formula, Sample }
 import ./fraction { Fraction, Interval, Limit }
 import ./misprint { Obstacle, Reject }
-import ./reading { format_reading }
+import ./plain_decimal { format_decimal }
 import ./recovery { Attempt, Recovery }
 
 fn formula_text(formula: Formula) -> Text {
@@ -28,14 +28,14 @@ fn formula_text(formula: Formula) -> Text {
 fn decimal_formula_text(decimals: DecimalFormula) -> Text {
   claim result
     == "raw * "
-      + format_reading(decimals.gain.digits, decimals.gain.places)
+      + format_decimal(decimals.gain.digits, decimals.gain.places)
       + (if decimals.offset.digits.value() < 0 { " - " } else { " + " })
-      + format_reading(decimals.offset.digits.abs(), decimals.offset.places)
+      + format_decimal(decimals.offset.digits.abs(), decimals.offset.places)
 
   DecimalFormula { gain, offset } = decimals
   sign = if offset.digits.negative { "-" } else { "+" }
-  magnitude = format_reading(offset.digits.abs(), offset.places)
-  "raw * {format_reading(gain.digits, gain.places)} {sign} {magnitude}"
+  magnitude = format_decimal(offset.digits.abs(), offset.places)
+  "raw * {format_decimal(gain.digits, gain.places)} {sign} {magnitude}"
 }
 
 fn decimal_cell(recovery: Recovery, attempt: Attempt) -> Text {
@@ -98,7 +98,7 @@ pub fn formulas_text(recovery: Recovery, has_decimals: Bool) -> Text {
 const suspect_note = "  (all the others fit without this one)"
 
 fn sample_text(sample: Sample, places: Size) -> Text {
-  "\n  line {sample.line}: {sample.raw} {format_reading(sample.reading, places)}"
+  "\n  line {sample.line}: {sample.raw} {format_decimal(sample.reading, places)}"
 }
 
 fn conflict_line(recovery: Recovery, sample: Sample) -> Text {
@@ -139,8 +139,8 @@ pub fn conflict_text(finding: Finding) -> Text {
 fn reject_line(recovery: Recovery, reject: Reject) -> Text {
   kind = if reject.is_misprint { "misprint" } else { "doubtful" }
   conversion = convert(recovery, reject.sample.raw)
-  lowest = format_reading(conversion.lowest, recovery.places)
-  highest = format_reading(conversion.highest, recovery.places)
+  lowest = format_decimal(conversion.lowest, recovery.places)
+  highest = format_decimal(conversion.highest, recovery.places)
   expected = if conversion.is_certain() { lowest } else { "{lowest} to {highest}" }
   "{sample_text(reject.sample, recovery.places)}  ({kind}, expected {expected})"
 }
@@ -163,16 +163,16 @@ pub fn conversion_row(raw: Integer, conversion: Conversion, places: Size) -> Tex
   claim result
     == signed_decimal(raw.value())
       + ","
-      + format_reading(conversion.reading, places)
+      + format_decimal(conversion.reading, places)
       + (if agrees { ",certain," } else { ",uncertain," })
-      + format_reading(conversion.lowest, places)
+      + format_decimal(conversion.lowest, places)
       + ","
-      + format_reading(conversion.highest, places)
+      + format_decimal(conversion.highest, places)
       + "\n"
 
   status = if conversion.is_certain() { "certain" } else { "uncertain" }
-  reading = format_reading(conversion.reading, places)
-  lowest = format_reading(conversion.lowest, places)
-  highest = format_reading(conversion.highest, places)
+  reading = format_decimal(conversion.reading, places)
+  lowest = format_decimal(conversion.lowest, places)
+  highest = format_decimal(conversion.highest, places)
   "{raw},{reading},{status},{lowest},{highest}\n"
 }

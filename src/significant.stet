@@ -1,7 +1,7 @@
 // Rounds a fraction to a number of significant digits.
 import big { Integer, power }
 import ./fraction { Fraction }
-import ./reading { Reading }
+import ./plain_decimal { PlainDecimal }
 import ./rounding { Style }
 
 // How many significant digits a gain or an offset may have.
@@ -37,7 +37,13 @@ spec fn has_length(top: Int, bottom: Int, shift: Int, length: Int) -> Bool {
 }
 
 // Whether `number` is top / bottom to `length` significant digits, rounded this way.
-pub spec fn is_rounding_of(number: Reading, top: Int, bottom: Int, length: Int, way: Way) -> Bool {
+pub spec fn is_rounding_of(
+  number: PlainDecimal,
+  top: Int,
+  bottom: Int,
+  length: Int,
+  way: Way,
+) -> Bool {
   if top == 0 { return number.digits.value() == 0 }
   any shift: Int {
     any digits: Integer {
@@ -49,7 +55,7 @@ pub spec fn is_rounding_of(number: Reading, top: Int, bottom: Int, length: Int, 
 
 // Whether the point was moved by `shift`, to round to `digits`, and then moved back.
 spec fn is_rounding_at(
-  number: Reading,
+  number: PlainDecimal,
   top: Int,
   bottom: Int,
   way: Way,
@@ -62,12 +68,12 @@ spec fn is_rounding_at(
 }
 
 // Whether `number` is off top / bottom by at most one part in `parts`.
-pub spec fn is_close_to(number: Reading, top: Int, bottom: Int, parts: Int) -> Bool {
+pub spec fn is_close_to(number: PlainDecimal, top: Int, bottom: Int, parts: Int) -> Bool {
   exact = top * power(10, number.places)
   parts * (number.digits.value() * bottom - exact).abs() <= exact.abs()
 }
 
-pub spec fn has_no_trailing_zero(number: Reading) -> Bool {
+pub spec fn has_no_trailing_zero(number: PlainDecimal) -> Bool {
   number.places == 0 or number.digits.value() % 10 != 0
 }
 
@@ -96,7 +102,7 @@ fn shift_to_length(value: Fraction, length: Length) -> Int {
   if top.abs().compare(bottom.mul(tens(length - 1))) < 0 { shift + 1 } else { shift }
 }
 
-fn without_trailing_zeros(take number: Reading) -> Reading {
+fn without_trailing_zeros(take number: PlainDecimal) -> PlainDecimal {
   spec digits = (old number).digits.value()
   spec places = (old number).places
 
@@ -106,7 +112,7 @@ fn without_trailing_zeros(take number: Reading) -> Reading {
   while number.places > 0 {
     tenth = number.digits.div_rem_floor(Integer.from_int(10)) else panic("10 isn't 0")
     if not tenth.remainder.is_zero() { break }
-    number = Reading { digits: tenth.quotient, places: number.places - 1 }
+    number = PlainDecimal { digits: tenth.quotient, places: number.places - 1 }
   }
 
   number
@@ -121,7 +127,7 @@ fn Way.round(self, value: Fraction) -> Integer {
 }
 
 // The result has no more places than it needs.
-pub fn to_length(value: Fraction, length: Length, way: Way) -> Reading {
+pub fn to_length(value: Fraction, length: Length, way: Way) -> PlainDecimal {
   spec top = value.top.value()
   spec bottom = value.bottom.value()
 
@@ -131,11 +137,11 @@ pub fn to_length(value: Fraction, length: Length, way: Way) -> Reading {
   // So no number changes its sign or is lost as zero, however small it is.
   claim is_close_to(result, top, bottom, way.precision())
 
-  if value.top.is_zero() { return Reading { digits: value.top, places: 0 } }
+  if value.top.is_zero() { return PlainDecimal { digits: value.top, places: 0 } }
   shift = shift_to_length(value, length)
   digits = way.round(shifted(value, shift))
   number =
-    without_trailing_zeros(Reading { digits: digits.mul(tens(-shift)), places: max(shift, 0) })
+    without_trailing_zeros(PlainDecimal { digits: digits.mul(tens(-shift)), places: max(shift, 0) })
   proof rounding_is_close(number, top, bottom, length, way, shift, digits.value())
   number
 }
@@ -178,7 +184,7 @@ proof fn lengths_give_the_shift(top: Int, bottom: Int, shift: Int, length: Lengt
 }
 
 proof fn rounding_is_close(
-  number: Reading,
+  number: PlainDecimal,
   top: Int,
   bottom: Int,
   length: Length,

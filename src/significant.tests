@@ -1,8 +1,8 @@
-import ./reading { format_reading }
+import ./plain_decimal { format_decimal }
 
 fn text_of(value: Fraction, length: Length = 8, way: Way = :nearest) -> Text {
-  Reading { digits, places } = to_length(value, length, way)
-  format_reading(digits, places)
+  PlainDecimal { digits, places } = to_length(value, length, way)
+  format_decimal(digits, places)
 }
 
 fn rounded(top: Int, bottom: Int) -> Text { text_of(Fraction.of(top, bottom)) }

@@ -1,9 +1,9 @@
-// Readings as they're printed, such as -12.50.
+// Numbers as they're written in decimals, such as -12.50: a reading, a gain or an offset.
 import big { Integer, Nat }
 import system
 
 // The number digits / 10^places.
-pub data Reading { digits: Integer, places: Size }
+pub data PlainDecimal { digits: Integer, places: Size }
 
 spec fn digits_in(text: [u8]) -> [u8] { text.filter(byte => byte.is_digit()) }
 
@@ -27,9 +27,9 @@ pub spec fn spells(text: [u8], digits: Int, places: Int) -> Bool {
     and places == places_in(text)
 }
 
-pub fn parse_reading(text: Str) -> Reading? {
+pub fn parse_decimal(text: Str) -> PlainDecimal? {
   claim (result is not none) == is_decimal(text)
-  claim if result is some(reading) { spells(text, reading.digits.value(), reading.places) }
+  claim if result is some(number) { spells(text, number.digits.value(), number.places) }
 
   is_negative = text.starts_with("-")
   unsigned = if is_negative { text.trim_prefix("-") } else { text.trim_prefix("+") }
@@ -40,10 +40,13 @@ pub fn parse_reading(text: Str) -> Reading? {
   spec point = unsigned.bytes[whole.size..unsigned.size - decimals.size]
   prove text == sign + whole + point + decimals
   proof digits_of_parts(sign, whole, point, decimals)
-  Reading { digits: Integer.from_sign_and_magnitude(is_negative, magnitude), places: decimals.size }
+  PlainDecimal {
+    digits: Integer.from_sign_and_magnitude(is_negative, magnitude),
+    places: decimals.size,
+  }
 }
 
-pub fn format_reading(digits: Integer, places: Size) -> Text {
+pub fn format_decimal(digits: Integer, places: Size) -> Text {
   claim spells(result, digits.value(), places)
 
   // Only a number below zero has a minus, and there are no more leading zeros than it needs.
@@ -66,9 +69,9 @@ pub fn format_reading(digits: Integer, places: Size) -> Text {
 }
 
 pub proof fn reads_back(digits: Integer, places: Size) {
-  claim parse_reading(format_reading(digits, places)) is some(reading)
-    and reading.digits.value() == digits.value()
-    and reading.places == places
+  claim parse_decimal(format_decimal(digits, places)) is some(number)
+    and number.digits.value() == digits.value()
+    and number.places == places
 }
 
 proof fn digits_of_parts(sign: [u8], whole: [u8], point: [u8], decimals: [u8]) {
