@@ -74,20 +74,31 @@ fn lines_text(group: [Sample]) -> Text {
   "lines {lines.map(line => "{line}").join(", ")} and {last}"
 }
 
+// The table's columns, from left to right.
+table Column       | heading: Str {
+  rounding         | "rounding"
+  simplest_formula | "simplest formula"
+  decimal_formula  | "decimal formula"
+  what_fits        | "what fits"
+}
+
+fn cell(recovery: Recovery, attempt: Attempt, column: Column) -> Text {
+  match (column, attempt.outcome) {
+    (:rounding, _) => attempt.style.label
+    (:simplest_formula, :fit(fit)) => formula_text(fit.offer.formula)
+    (:simplest_formula, :conflict(_)) => "none"
+    (:decimal_formula, _) => decimal_cell(recovery, attempt)
+    (:what_fits, :fit(fit)) => slopes_text(fit.offer.slopes)
+    (:what_fits, :conflict(group)) => "{lines_text(group)} conflict"
+  }
+}
+
 // Returns a table with a row for each rounding style.
 pub fn formulas_text(recovery: Recovery, has_decimals: Bool) -> Text {
-  var rows: List<List<Text>> = [["rounding", "simplest formula", "what fits"]]
+  columns = Column.all.filter(column => has_decimals or column is not :decimal_formula)
+  var rows: List<List<Text>> = [columns.map(column => column.heading)]
   for attempt in recovery.attempts {
-    label: Text = attempt.style.label
-    rows.push(match attempt.outcome {
-      :fit(fit) => [label, formula_text(fit.offer.formula), slopes_text(fit.offer.slopes)]
-      :conflict(group) => [label, "none", "{lines_text(group)} conflict"]
-    })
-  }
-
-  if has_decimals {
-    rows[0].insert(2, "decimal formula")
-    for at, attempt in recovery.attempts { rows[at + 1].insert(2, decimal_cell(recovery, attempt)) }
+    rows.push(columns.map(column => cell(recovery, attempt, column)))
   }
 
   count = recovery.samples.size.with_noun("sample", "samples")
