@@ -168,6 +168,8 @@ proof fn lengths_give_the_shift(top: Int, bottom: Int, shift: Int, length: Lengt
 
   if top > 0 {
     spec (a, b) = (decimal(top).size - 1, decimal(bottom).size - 1)
+
+    // Each number is at least 10^a or 10^b, and less than ten times that.
     length_gives_the_size(top)
     length_gives_the_size(bottom)
     big.exponents_add(10, a, max(shift, 0))
@@ -177,8 +179,10 @@ proof fn lengths_give_the_shift(top: Int, bottom: Int, shift: Int, length: Lengt
     // The shift puts those two powers exactly length - 1 digits apart.
     prove power(10, a) * up == least * power(10, b) * down
 
-    // And each number is within a factor of ten of its power, after the shift too.
+    // The top is within a factor of ten of its power, after the shift too.
     prove power(10, a) * up <= top * up < 10 * power(10, a) * up
+
+    // And so is the bottom.
     prove power(10, b) * down <= bottom * down < 10 * power(10, b) * down
   }
 }
