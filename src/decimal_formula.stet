@@ -104,9 +104,9 @@ pub fn in_decimals(recovery: Recovery, style: Style, formula: Formula) -> Decima
     every recipe: Recipe { not DecimalFormula.of(formula, recipe).fits(recovery, style) }
   }
 
-  // No row gets more digits, or a number that's further off, unless it needs them.
-  spec plainest =
-    DecimalFormula.of(formula, Recipe { length: min_length, gain: :nearest, offset: :nearest })
+  // No row gets more digits, or a number that's further off, unless it needs them. Eight is
+  // written out, as it is in NOTES.md's rule, so that this claim also checks `min_length`.
+  spec plainest = DecimalFormula.of(formula, Recipe { length: 8, gain: :nearest, offset: :nearest })
   claim if plainest.fits(recovery, style) { result == plainest }
 
   for rank in 0..recipe_count {
