@@ -50,6 +50,7 @@ pub fn examine(named: [Style], samples: [Sample], places: Size, allowance: Allow
   recovery = recover(styles, samples, places)
   if recovery.best() is not none { return Finding { recovery } }
   limit = allowance else {
+    // Nothing may be set aside, so half-either is worth suggesting only if it fits every sample.
     if not named.is_empty() or nothing_fits([:half_either], samples) { return Finding { recovery } }
     return Finding { recovery, obstacle: :floating_point }
   }
