@@ -55,7 +55,8 @@ Either command then names a few samples that conflict. Here, 24.9 was typed as 2
       line 4: 519 29.4  (all the others fit without this one)
 
 Check those lines against the printout, and correct the wrong one or put `#` and a space before it.
-If you named no style, and the style half-either would fit, the message ends by saying so.
+If you named no style, and half-either would fit, the message ends by saying so. That's the style for
+programs that used floating point, which is explained below.
 
 ## Options and limits
 
@@ -108,10 +109,10 @@ Give either command `--misprints N`, from 1 to 10, to allow for up to N wrong sa
 
 A *choice* is a set of samples without which a formula fits the rest, in some style tried. Lines
 with the same raw value and reading are one sample. Every sample that's in any of the smallest
-choices is set aside, even if that comes to more than N, and the rest are *accepted*. It's a
-`misprint` if it's in all of them, and otherwise `doubtful`. The list goes to standard error, and
-`expected` is what the accepted samples give for that raw value. Standard output is what it would be
-if those lines were blank, and the exit code is 0.
+choices is set aside, even if that comes to more than N. It's a `misprint` if it's in all of them,
+and otherwise `doubtful`. The other samples are *accepted*, and `expected` is what they give for that
+raw value. The list goes to standard error, standard output is what it would be if those lines were
+blank, and the exit code is 0.
 
 **A small typo that still fits goes unnoticed, and `certain` trusts every accepted sample.** The
 smallest choices needn't hold all the real typos, so check the list against the printout. If they
@@ -181,11 +182,12 @@ Two kinds of file are slower, with or without `--misprints`:
 - Numbers with thousands of digits are slow. Two samples of 16,000 digits take about half a minute.
 
 ## What's proved and what's only tested
-A proof covers every file, of any size, in a run that reaches an answer. A test covers just the
-files that it tries. Below, a formula *fits* if it gives the reading of every sample that wasn't set
-aside, when it's worked out exactly and rounded once, in a style that was tried. In half-either, a
-tie may go either way, but one raw value has one reading. **Nothing is proved about a lost program
-that worked another way, or about what it printed if an accepted sample has a typo.**
+A proof covers files of any size, in every run that reaches an answer. A test covers just the files
+that it tries. A sample is accepted unless `--misprints` sets it aside. A formula *fits* if it gives
+every accepted sample's reading, when it's worked out exactly and rounded once, in a style that was
+tried. In half-either, a tie may go either way, but one raw value has one reading. **Nothing is
+proved about a lost program that worked another way, or about what it printed if an accepted sample
+has a typo.**
 
 ### Proved
 - Every formula that fits gives a reading from `lowest` to `highest`. If a value is certain, they
@@ -202,8 +204,8 @@ that worked another way, or about what it printed if an accepted sample has a ty
   formula has its three numbers, and a row from `convert` has the right numbers and status.
 - A decimal formula that's shown fits in its row's style, in exact arithmetic. It's the first pair
   that does, in the order above, and a row with a simplest formula has `none` only if no pair fits.
-  Its numbers are rounded rightly, and written as plain decimals with the right signs and no zero
-  trailing after a point.
+  Its numbers are rounded as described there, and written with the right signs, no exponent and no
+  zero trailing after a point.
 
 ### Checked on every run
 The program checks two things before it answers, and would stop if either failed. The checks
